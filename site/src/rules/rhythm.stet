@@ -1,0 +1,67 @@
+// A rhythm is a phrase of notes that repeats for ever. Every time in the rules is a whole number of
+// milliseconds on the song's clock, so there's no rounding that could build up into drift.
+
+pub const step_ms = 160
+pub const beat_ms = 4 * step_ms
+pub const phrase_ms = 4 * beat_ms
+
+// Each onset is a note's distance from the start of the phrase.
+pub data Rhythm { onsets: List<Int> } where onsets.size > 0
+
+// One sounding of a note. Its number counts the rhythm's notes from the start of the song.
+pub data Note { at: Int, number: Int }
+
+// Reads a drummer's grid such as "x..x..x.", which has a character for each step.
+pub fn Rhythm.from_grid(grid: Str) -> Rhythm {
+  var onsets = List<Int>()
+  for step, mark in grid.bytes {
+    if mark == 'x' { onsets.push(step * step_ms) }
+  }
+
+  Rhythm { onsets }
+}
+
+// The claims about judging taps and about playing sounds are both written in terms of this.
+pub spec fn Rhythm.sounds_at(self, time: Int) -> Bool {
+  any onset in @onsets { (time - onset).floor_mod(phrase_ms) == 0 }
+}
+
+pub fn phrase_start(time: Int) -> Int { time - time.floor_mod(phrase_ms) }
+
+fn next_repeat(onset: Int, from: Int) -> Int { from + (onset - from).floor_mod(phrase_ms) }
+
+// The time of the first note at or after `from`.
+pub fn Rhythm.next_note(self, from: Int) -> Int {
+  claim from <= result < from + phrase_ms and @sounds_at(result)
+  claim every time in from..result { not @sounds_at(time) }
+
+  var soonest = next_repeat(@onsets[0], from)
+  for onset in @onsets { soonest = min(soonest, next_repeat(onset, from)) }
+  soonest
+}
+
+// The notes from `from` up to, but not including, `to`.
+pub fn Rhythm.notes_between(self, from: Int, to: Int) -> List<Note> {
+  require to - from <= phrase_ms
+  claim every note in result { from <= note.at < to and @sounds_at(note.at) }
+  claim every time in from..to {
+    if @sounds_at(time) {
+      any note in result { note.at == time }
+    }
+  }
+
+  var notes = List<Note>()
+  for index, onset in @onsets {
+    invariant every done in @onsets[..index] {
+      next_repeat(done, from) >= to or any note in notes { note.at == next_repeat(done, from) }
+    }
+
+    at = next_repeat(onset, from)
+    phrase = (at - onset) / phrase_ms
+    if at < to {
+      notes.push(Note { at, number: phrase * @onsets.size + index })
+    }
+  }
+
+  notes
+}
