@@ -1,0 +1,77 @@
+// The tendril that's winding round one rattle. It judges each tap against that rattle's rhythm.
+import ./rhythm { Rhythm }
+
+// A tap hits a note if it's no further from it than this.
+pub const window_ms = 120
+
+// With no misses, a tendril is tight after this many phrases.
+const phrases_to_tighten = 3
+
+pub type Tendril {
+  pub readonly rhythm: Rhythm,
+  // The time of the first note that has been neither hit nor missed.
+  pub readonly due: Int,
+  pub readonly turns: Int,
+  // The times of the hits since the tendril became tight, which were played from memory.
+  pub readonly held: List<Int>,
+}
+  claim @rhythm.sounds_at(@due)
+  claim 0 <= @turns <= phrases_to_tighten * @rhythm.onsets.size
+  claim @held.size <= @rhythm.onsets.size
+  claim @held.is_empty() or @turns == phrases_to_tighten * @rhythm.onsets.size
+
+pub fn Tendril.new(rhythm: Rhythm, from: Int) -> Tendril {
+  Tendril { rhythm, due: rhythm.next_note(from), turns: 0, held: [] }
+}
+
+pub fn Tendril.most_turns(self) -> Int { phrases_to_tighten * @rhythm.onsets.size }
+
+pub fn Tendril.is_tight(self) -> Bool { @turns == @most_turns() }
+
+pub fn Tendril.has_held_a_phrase(self) -> Bool { @held.size == @rhythm.onsets.size }
+
+// Returns true if the tap hits the note that's due.
+pub fn Tendril.tap(edit self, at: Int) -> Bool {
+  proved require not @has_held_a_phrase()
+  claim result == ((at - old @due).abs() <= 120)
+  claim @rhythm == old @rhythm
+
+  // A hit uses up its note. It adds a turn, or if there's no room for one, it's held.
+  claim if result { @due == @rhythm.next_note(old @due + 1) }
+  claim if result and not old @is_tight() { @turns == old @turns + 1 and @held.is_empty() }
+  claim if result and old @is_tight() { @is_tight() and @held == old @held + [at] }
+
+  // A miss costs a turn, and the phrase that was being held.
+  claim if not result {
+    @turns == max(old @turns - 1, 0) and @held.is_empty() and @due == old @due
+  }
+
+  if (at - @due).abs() > window_ms {
+    @loosen()
+    return false
+  }
+
+  if @is_tight() { @held.push(at) } else { @turns += 1 }
+  @due = @rhythm.next_note(@due + 1)
+  true
+}
+
+// Counts a miss for each note that it's now too late to hit.
+pub fn Tendril.pass_time(edit self, now: Int) {
+  claim @rhythm == old @rhythm and now <= @due + window_ms
+  claim if now <= old @due + window_ms {
+    identical(self, old self)
+  } else {
+    @turns <= max(old @turns - 1, 0) and @held.is_empty()
+  }
+
+  while @due + window_ms < now {
+    @loosen()
+    @due = @rhythm.next_note(@due + 1)
+  }
+}
+
+fn Tendril.loosen(edit self) {
+  @held.clear()
+  @turns = max(@turns - 1, 0)
+}
