@@ -1,0 +1,102 @@
+// The whole game: the creatures that have been won, and the tendril on the next rattle.
+import ./cast { Rattle, rattle_count }
+import ./rhythm { Rhythm, phrase_ms, phrase_start }
+import ./tendril { Tendril, window_ms }
+
+// What each creature sings, in the order of the rattles that they replaced.
+pub type Band = List<Rhythm> where it.size <= rattle_count
+
+pub type Outcome = unjudged | missed | wound | tightened | held | swallowed
+
+pub type Game {
+  pub readonly band: Band,
+  pub readonly tendril: Tendril?,
+  // The newest creature has the stage until this time. Then comes the next rattle, or the horn.
+  pub readonly solo_ends: Int,
+}
+  claim (@tendril is none) == (@band.size == rattle_count)
+  claim if @tendril is some(tendril) {
+    tendril.rhythm == Rattle.all[@band.size].rhythm() and not tendril.has_held_a_phrase()
+  }
+
+// Starts on the first rattle that `band` hasn't replaced.
+pub fn Game.new(take band: Band, now: Int) -> Game {
+  claim result.band == band
+
+  // A new creature gets to sing its whole phrase at least twice.
+  claim band.is_empty() or result.solo_ends >= now + 2 * phrase_ms
+
+  solo_ends = if band.is_empty() { now } else { phrase_start(now) + 3 * phrase_ms }
+  rattle = Rattle.all.get(band.size) else return Game { band, tendril: none, solo_ends }
+  Game { band, tendril: Tendril(rattle.rhythm(), solo_ends), solo_ends }
+}
+
+// The rattle that the tendril is on, or is about to be.
+pub fn Game.rattle(self) -> Rattle? { Rattle.all.get(@band.size) }
+
+pub fn Game.pass_time(edit self, now: Int) {
+  claim @band == old @band and @solo_ends == old @solo_ends
+
+  if edit @tendril is some(tendril) { tendril.pass_time(now) }
+}
+
+// `at` is the time in the song that the player was hearing when they tapped.
+pub fn Game.tap(edit self, at: Int) -> Outcome {
+  // Only a swallow changes anything but the tendril, and all it does to the band is add to it.
+  claim if result != :swallowed { @band == old @band and @solo_ends == old @solo_ends }
+  claim if result == :swallowed {
+    @band.size == old @band.size + 1 and @band[..old @band.size] == old @band
+  }
+
+  // A swallow takes a tight tendril and a hit for each note, and the creature sings those hits.
+  claim if result == :swallowed {
+    old @tendril is some(before)
+      and before.is_tight()
+      and before.held.size + 1 == before.rhythm.onsets.size
+      and repeats_taps(@band[old @band.size], before.held + [at])
+  }
+
+  // Nobody is credited for a tap that's far from every note, or blamed for one that's near a note
+  // that was still to be played.
+  claim if result is not (:unjudged | :missed) {
+    old @tendril is some(before) and is_near_open_note(before, at)
+  }
+
+  claim if result == :missed {
+    old @tendril is some(before) and not is_near_open_note(before, at)
+  }
+
+  claim (result == :unjudged) == (old @tendril is none or at < old @solo_ends - 120)
+
+  if at < @solo_ends - window_ms { return :unjudged }
+  var tendril = copy @tendril else return :unjudged
+  tendril.pass_time(at)
+  is_hit = tendril.tap(at)
+  if tendril.has_held_a_phrase() {
+    self = Game(@band + [rhythm_of(tendril.held)], at)
+    return :swallowed
+  }
+
+  @tendril = tendril
+  if is_hit { kind_of_hit(tendril) } else { :missed }
+}
+
+fn kind_of_hit(tendril: Tendril) -> Outcome {
+  if not tendril.is_tight() { :wound } else if tendril.held.is_empty() { :tightened } else { :held }
+}
+
+// A tap that's early for the downbeat gets a negative onset, so that it's still the first note.
+fn rhythm_of(taps: [Int]) -> Rhythm {
+  Rhythm { onsets: taps.map(at => at - phrase_start(at + window_ms)).sorted() }
+}
+
+// The song sounds a whole number of phrases from each tap, and at no other time.
+spec fn repeats_taps(song: Rhythm, taps: [Int]) -> Bool {
+  every time: Int {
+    song.sounds_at(time) == (any tap in taps { (time - tap).floor_mod(phrase_ms) == 0 })
+  }
+}
+
+spec fn is_near_open_note(tendril: Tendril, at: Int) -> Bool {
+  any time in (at - 120)..=(at + 120) { time >= tendril.due and tendril.rhythm.sounds_at(time) }
+}

@@ -1,0 +1,57 @@
+import ./players { game_after, hit }
+
+type Wobble = Int where -120 <= it <= 120
+
+test "the mirror is tight after twelve hits, and swallowed after four more" {
+  var game = Game([], 0), outcomes = List<Outcome>()
+  for beat in 0..16 { outcomes.push(game.tap(beat * 640)) }
+  expect outcomes[..11].all(outcome => outcome == :wound)
+  expect outcomes[11..] == [:tightened, :held, :held, :held, :swallowed]
+  expect game.rattle() == some(:stop_arm)
+}
+
+test "the creature keeps the wobbles of the phrase that was held" (wobbles: [Wobble; 4]) {
+  var game = Game([], 0)
+  for _ in 0..12 { _ = hit(edit game, late: 77) }
+  for wobble in wobbles { _ = hit(edit game, late: wobble) }
+  expect game.band[0].onsets == [wobbles[0], 640 + wobbles[1], 1280 + wobbles[2], 1920 + wobbles[3]]
+}
+
+test "the held phrase may begin on any note" {
+  var game = Game([], 1000)
+  for _ in 0..12 { _ = hit(edit game) }
+  for late in [3, 4, -10, 2] { _ = hit(edit game, late: late) }
+  expect game.band[0].onsets == [-10, 642, 1283, 1924]
+}
+
+test "a note that's skipped spoils the phrase, even if no frame noticed" {
+  var game = Game([], 0)
+  for beat in 0..15 { _ = game.tap(beat * 640) }
+  expect game.tap(16 * 640) == :tightened and game.band.is_empty()
+}
+
+test "taps are free during a solo, and at the party" {
+  var game = game_after(1), party = game_after(8)
+  expect game.solo_ends == 15_360
+  expect game.tap(15_239) == :unjudged and game.tap(15_240) == :missed
+  expect party.tap(999_999) == :unjudged and party == game_after(8)
+}
+
+test "hammering the key swallows nothing" {
+  var game = game_after(each(0..8))
+  (won, start) = (game.band.size, game.solo_ends)
+  gap = each(40, 80, 160, 200, 240, 320)
+  for tap in 0..1000 { _ = game.tap(start + tap * gap) }
+  expect game.band.size == won
+}
+
+test "no fumbling disturbs the creatures, or stops the next from being won" (gaps: List<u16>) {
+  var game = game_after(3, late: 25), now = game.solo_ends
+  for gap in gaps {
+    now += gap
+    _ = game.tap(now)
+  }
+
+  for _ in 0..20 { _ = hit(edit game) }
+  expect game.band.size > 3 and game.band[..3] == game_after(3, late: 25).band
+}

@@ -1,0 +1,15 @@
+// Players for other tests to use.
+import ./game { Game, Outcome }
+
+// Hits the next note, `late` milliseconds after it.
+pub fn hit(edit game: Game, late: Int = 0) -> Outcome {
+  due = game.tendril?.due else panic("there's no rattle left")
+  game.tap(due + late)
+}
+
+// A game in which the first `count` rattles were swallowed without a miss.
+pub fn game_after(count: Int, late: Int = 0) -> Game {
+  var game = Game([], 0)
+  while game.band.size < count { _ = hit(edit game, late: late) }
+  game
+}
