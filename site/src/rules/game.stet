@@ -1,12 +1,17 @@
 // The whole game: the creatures that have been won, and the tendril on the next rattle.
 import ./cast { Rattle, rattle_count }
-import ./rhythm { Rhythm, phrase_ms, phrase_start }
+import ./rhythm { Rhythm, beat_ms, phrase_ms, phrase_start }
 import ./tendril { Tendril, window_ms }
 
 // What each creature sings, in the order of the rattles that they replaced.
 pub type Band = List<Rhythm> where it.size <= rattle_count
 
 pub type Outcome = unjudged | missed | wound | tightened | held | swallowed
+
+// A solo names the rattle that has just been swallowed.
+pub type Stage = winding(Rattle) | holding(Rattle) | solo(Rattle) | horn | party
+
+const horn_ms = 3 * beat_ms
 
 pub type Game {
   pub readonly band: Band,
@@ -33,6 +38,22 @@ pub fn Game.new(take band: Band, now: Int) -> Game {
 
 // The rattle that the tendril is on, or is about to be.
 pub fn Game.rattle(self) -> Rattle? { Rattle.all.get(@band.size) }
+
+pub fn Game.stage(self, now: Int) -> Stage {
+  if now < @solo_ends and not @band.is_empty() { return :solo(Rattle.all[@band.size - 1]) }
+  tendril = @tendril else return if now < @solo_ends + horn_ms { :horn } else { :party }
+  rattle = Rattle.all[@band.size]
+  if tendril.is_tight() { :holding(rattle) } else { :winding(rattle) }
+}
+
+// How much of a rattle the vine has covered, as a percentage.
+pub fn Game.grip(self, rattle: Rattle) -> Int {
+  if Int(rattle) < @band.size { return 100 }
+  match @tendril {
+    some(tendril) if Int(rattle) == @band.size => 100 * tendril.turns / tendril.most_turns()
+    else => 0
+  }
+}
 
 pub fn Game.pass_time(edit self, now: Int) {
   claim @band == old @band and @solo_ends == old @solo_ends

@@ -55,3 +55,9 @@ test "no fumbling disturbs the creatures, or stops the next from being won" (gap
   for _ in 0..20 { _ = hit(edit game) }
   expect game.band.size > 3 and game.band[..3] == game_after(3, late: 25).band
 }
+
+test "the last solo is followed by the horn, and then the party" {
+  game = game_after(8)
+  stages = [-1, 0, 1919, 1920].map(offset => game.stage(game.solo_ends + offset))
+  expect stages == [:solo(:spring), :horn, :horn, :party]
+}

@@ -1,0 +1,66 @@
+// How loud each part of the bus is. Volumes and muffling are percentages.
+import ./cast { Creature, Rattle }
+import ./game { Game }
+
+// The mirror, the stop arm and the drip are all heard from the start.
+const outside_count = 3
+
+// A tendril that's all but tight has taken this much off its rattle's volume.
+const most_damping = 58
+
+pub data Level { volume: Int, muffling: Int }
+
+// Each list is in the order of the cast.
+pub data Mix { rattles: List<Level>, creatures: List<Level> }
+
+pub fn mix_at(game: Game, now: Int) -> Mix {
+  Mix {
+    rattles: Rattle.all.map(rattle => rattle_level(game, rattle, now)),
+    creatures: Creature.all.map(creature => creature_level(game, creature, now)),
+  }
+}
+
+// A rattle from inside the bus comes through once it's next but one.
+pub fn is_in_earshot(game: Game, rattle: Rattle) -> Bool {
+  game.band.size <= Int(rattle) < max(outside_count, game.band.size + 2)
+}
+
+fn rattle_level(game: Game, rattle: Rattle, now: Int) -> Level {
+  silent = Level { volume: 0, muffling: 100 }
+  if not is_in_earshot(game, rattle) { return silent }
+  match game.stage(now) {
+    :holding(lead) if lead == rattle => silent
+    :winding(lead) | :holding(lead) => {
+      grip = game.grip(lead)
+      volume = lead.loudness * (100 - most_damping * grip / 100) / 100
+
+      // The others fade along with the lead, or the player would be drawn off to follow them.
+      Level { volume: if lead == rattle { volume } else { volume / 3 }, muffling: grip }
+    }
+    else => Level { volume: 10, muffling: 60 }
+  }
+}
+
+fn creature_level(game: Game, creature: Creature, now: Int) -> Level {
+  volume = match game.stage(now) {
+    :solo(rattle) => if rattle.creature == creature { 100 } else { 45 }
+    :winding(_) | :holding(_) => 28
+    :horn => 15
+    :party => 75
+  }
+
+  Level { volume, muffling: 0 }
+}
+
+// Someone with their eyes shut can always tell which part to follow, and when they're on their own.
+pub proof fn the_lead_stands_out(game: Game, now: Int, other: Rattle, creature: Creature) {
+  spec mix = mix_at(game, now)
+  claim if game.stage(now) is :winding(lead) {
+    mix.rattles[Int(lead)].volume > mix.creatures[Int(creature)].volume
+      and (other == lead or mix.rattles[Int(lead)].volume >= 3 * mix.rattles[Int(other)].volume)
+  }
+
+  claim if game.stage(now) is :holding(lead) { mix.rattles[Int(lead)].volume == 0 }
+  claim if Int(other) < game.band.size { mix.rattles[Int(other)].volume == 0 }
+  claim mix.creatures[Int(creature)].volume >= 15
+}
