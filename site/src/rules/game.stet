@@ -41,7 +41,8 @@ pub fn Game.rattle(self) -> Rattle? { Rattle.all.get(@band.size) }
 
 pub fn Game.stage(self, now: Int) -> Stage {
   if now < @solo_ends and not @band.is_empty() { return :solo(Rattle.all[@band.size - 1]) }
-  tendril = @tendril else return if now < @solo_ends + horn_ms { :horn } else { :party }
+  has_tooted = now >= @solo_ends.saturating_add(horn_ms)
+  tendril = @tendril else return if has_tooted { :party } else { :horn }
   rattle = Rattle.all[@band.size]
   if tendril.is_tight() { :holding(rattle) } else { :winding(rattle) }
 }

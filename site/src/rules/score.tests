@@ -1,0 +1,27 @@
+import ./players { game_after }
+
+fn times_of(voice: Voice, cues: [Cue]) -> List<Int> {
+  cues.filter(cue => cue.voice == voice).map(cue => cue.at).sorted()
+}
+
+test "the first phrase is the mirror, the stop arm and the drip" {
+  cues = cues_between(Game([], 0), 0, 2560)
+  expect times_of(:rattle(:mirror), cues) == [0, 640, 1280, 1920]
+  expect times_of(:rattle(:stop_arm), cues) == [640, 960, 1920]
+  expect times_of(:rattle(:drip), cues) == [320, 960, 1600, 2240]
+  expect cues.size == 11
+}
+
+test "the bullfrog takes the mirror's place, as late as the player was" {
+  cues = cues_between(game_after(1, late: 40), 25_600, 28_160)
+  expect times_of(:creature(:bullfrog), cues) == [25_640, 26_280, 26_920, 27_560]
+  expect times_of(:rattle(:mirror), cues).is_empty()
+}
+
+test "the horn toots once, and only when the last seat is won" {
+  (won, toots) = each((7, 0), (8, 1))
+  game = game_after(won)
+  var cues = List<Cue>()
+  for from in 0..400_000 by 1280 { cues.append(cues_between(game, from, from + 1280)) }
+  expect times_of(:effect(:horn), cues).size == toots
+}
