@@ -9,6 +9,10 @@ pub type Effect = pluck | slip | chime | gulp | rustle | horn | knock
 
 pub type Voice = rattle(Rattle) | creature(Creature) | effect(Effect)
 
+pub const all_voices: List<Voice> = Rattle.all.map(rattle => Voice.rattle(rattle))
+  + Creature.all.map(creature => Voice.creature(creature))
+  + Effect.all.map(effect => Voice.effect(effect))
+
 // The pitch is in semitones from the voice's own.
 pub data Cue { voice: Voice, at: Int, pitch: Int = 0 }
 
