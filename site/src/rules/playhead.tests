@@ -1,0 +1,33 @@
+import ./players { game_after, hit }
+
+fn reading_at(written: Int) -> Reading { Reading { written, heard: written - 200, stamp: 5000 } }
+
+test "a tap is placed by what had reached the ear" {
+  heard = [4950, 5000, 5030, 99_000].map(page_time => reading_at(1000).heard_at(page_time))
+  expect heard == [750, 800, 830, 1000]
+}
+
+test "stretches follow on from each other, and skip a stall" {
+  var playhead = Playhead()
+  expect playhead.advance(reading_at(0)) == (0, 400)
+  expect playhead.advance(reading_at(16)) == (400, 416)
+  expect playhead.advance(reading_at(9000)) == (9000, 9400)
+}
+
+test "however often it's paused, the song resumes a phrase before the note that's due" {
+  var game = Game([], 0), playhead = Playhead()
+  for _ in 0..6 { _ = hit(edit game) }
+  _ = playhead.advance(reading_at(3300))
+  for written in [50_000, 70_000] {
+    playhead.resume(game, reading_at(written))
+    expect playhead.advance(reading_at(written)) == (1280, 1430)
+    expect playhead.judged_from == 3720
+  }
+}
+
+test "the party resumes where it stopped, so the horn isn't heard again" {
+  var playhead = Playhead()
+  (_, stopped) = playhead.advance(reading_at(3300))
+  playhead.resume(game_after(8), reading_at(50_000))
+  expect playhead.advance(reading_at(50_000)).0 == stopped
+}
