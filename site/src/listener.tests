@@ -1,0 +1,102 @@
+// A fake speaker, and a player who has their eyes shut and goes only by what comes out of it.
+import test_tabs { BrowserTab, css, open_tab, wait }
+import ./rules/cast { Rattle }
+import ./rules/mix { Mix }
+import ./rules/playhead { Reading }
+import ./rules/score { Cue, Voice }
+import ./sound/speaker { Speaker }
+
+// Sound takes this long to reach the ear. It's more than a tap may be off by, so a page that judged
+// taps by the wrong clock would fail every test.
+pub const latency_ms = 180
+
+pub data FakeSpeaker {}
+
+pub FakeSpeaker is Speaker {
+  fn wake(self) -> Bool { true }
+
+  fn read_clock(self) -> Reading {
+    Reading { written: heard() + latency_ms, heard: heard() - 7, stamp: page_time() - 7 }
+  }
+
+  fn play(self, _cue: Cue) {}
+  fn set_mix(self, _mix: Mix) {}
+  fn set_wind(self, _is_blowing: Bool) {}
+}
+
+// A page test's clock starts at 09:00 on 2027-03-01, and its events are stamped from then.
+fn page_time() -> Int { Clock.now().ms() - 1_803_891_600_000 }
+
+// The time on the speaker's clock that's reaching the ear.
+pub fn heard() -> Int { page_time() + 12_345 }
+
+pub fn times_of(voice: Voice) -> List<Int> {
+  cues = Speaker.play.calls.map(call => call.args.cue)
+  cues.filter(cue => cue.voice == voice).map(cue => cue.at).sorted()
+}
+
+pub fn volume_of(rattle: Rattle) -> Int {
+  last = Speaker.set_mix.calls.last() else panic("nothing has been mixed")
+  last.args.mix.rattles[Int(rattle)].volume
+}
+
+// The fake's clock only moves between one `wait` and the next, so these two take short steps.
+pub fn wait_until(time: Int) {
+  while heard() < time { wait(Duration.from_ms(min(time - heard(), 100))) }
+}
+
+pub fn listen_for(time: Duration) { wait_until(heard() + time.ms()) }
+
+// Waits until a voice's next note is on its way, and returns when it will be heard.
+pub fn next_note(voice: Voice) -> Int {
+  from = heard()
+  for _ in 0..20 {
+    if times_of(voice).first_where(at => at > from) is some(at) { return at }
+    listen_for(200ms)
+  }
+
+  panic("the voice has stopped")
+}
+
+// Presses Space on each of a voice's next notes, as late as `lates` says. Returns the taps' times.
+pub fn tap_along(tab: BrowserTab, voice: Voice, lates: [Int]) -> List<Int> {
+  var taps = List<Int>()
+  for late in lates {
+    note = next_note(voice)
+    wait_until(note + late)
+    tab.press("space")
+    taps.push(note + late)
+    if late < 0 { wait_until(note) }
+  }
+
+  taps
+}
+
+pub fn heading(tab: BrowserTab) -> Text { tab.texts(css(".caption h2")).join("") }
+
+pub fn wait_for_heading(tab: BrowserTab, text: Str) {
+  for _ in 0..60 {
+    if heading(tab) == text { return }
+    listen_for(200ms)
+  }
+
+  panic("the page says \"{heading(tab)}\", and not \"{text}\"")
+}
+
+pub fn open_game(address: Str = "/") -> BrowserTab {
+  tab = open_tab(address)
+  tab.set_frame_rate(5)
+  tab
+}
+
+// Starts a game, and listens to the count-in's four knocks of the mirror.
+pub fn start_game() -> BrowserTab {
+  tab = open_game()
+  tab.click("Start creeping")
+  listen_to(:rattle(:mirror), 4)
+  tab
+}
+
+pub fn listen_to(voice: Voice, notes: Int) {
+  for _ in 0..notes { wait_until(next_note(voice)) }
+}

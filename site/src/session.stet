@@ -1,0 +1,91 @@
+// The game as it's being played. This joins the rules to the speaker and to the passing frames.
+import ./rules/game { Game, Outcome }
+import ./rules/mix { Mix, mix_at }
+import ./rules/playhead { Playhead, Reading }
+import ./rules/score { Cue, answer_to, cues_between }
+import ./sound/speaker { Speaker }
+
+// A key press can reach the page after a later frame has, so frames wait this long to count a miss.
+const input_grace_ms = 100
+
+// Faders move this far ahead of the song, so that a rattle's first note is at full volume.
+const fader_lead_ms = 150
+
+pub type Mode = waiting | playing | paused | no_sound
+
+pub var mode = Mode.waiting
+pub var bus = Game([], 0)
+
+// The time in the song that the player is hearing.
+pub var now = 0
+
+var position = Playhead()
+var last_mix: Mix? = none
+
+pub live stage = @bus.stage(@now)
+pub live is_counting_in = @now < @position.judged_from
+
+pub fn play() {
+  if not Speaker.wake() {
+    @mode = :no_sound
+    return
+  }
+
+  Speaker.set_wind(true)
+  @position.resume(@bus, Speaker.read_clock())
+  @mode = :playing
+}
+
+pub fn pause() {
+  if @mode != :playing { return }
+  Speaker.set_wind(false)
+  @mode = :paused
+}
+
+pub fn tap(page_time: F64) {
+  if @mode != :playing or not Speaker.wake() { return }
+  reading = Speaker.read_clock()
+  at = song_time(reading, page_time)
+  outcome = if at < @position.judged_from { Outcome.unjudged } else { @bus.tap(at) }
+  (effect, pitch) = answer_to(outcome, @bus)
+  Speaker.play(Cue { voice: :effect(effect), at: reading.written, pitch })
+  conduct(reading)
+}
+
+fn song_time(reading: Reading, page_time: F64) -> Int {
+  reading.heard_at(page_time.round().to_int_clamped()) - @position.origin
+}
+
+// Tells the speaker what's coming up.
+fn conduct(reading: Reading) {
+  levels = mix_at(@bus, reading.written - @position.origin + fader_lead_ms)
+  if @last_mix != some(levels) {
+    Speaker.set_mix(levels)
+    @last_mix = levels
+  }
+
+  (from, to) = @position.advance(reading)
+  for cue in cues_between(@bus, from, to) {
+    Speaker.play(Cue { ..cue, at: cue.at + @position.origin })
+  }
+}
+
+task keep_time {
+  run while @mode == :playing
+
+  loop {
+    frame_time = await Window.next_frame()
+    reading = Speaker.read_clock()
+    @now = song_time(reading, frame_time)
+    @bus.pass_time(@now - input_grace_ms)
+    conduct(reading)
+  }
+}
+
+// A hidden tab gets no frames, so the song couldn't go on.
+task pause_when_hidden {
+  loop {
+    await Window.wait_for(["visibilitychange"])
+    if not Window.is_visible() { pause() }
+  }
+}
