@@ -2,6 +2,7 @@
 import icons { Icon }
 import ./panel/button { Button }
 import ./panel/panel { Panel }
+import ./scene/scene { Scene }
 import ./session
 import ./sound/browser_speaker { BrowserSpeaker }
 import ./sound/speaker { Speaker }
@@ -21,6 +22,7 @@ view Page() {
       <h1>"Kudzu " <span>"Takes the Bus"</span></h1>
       <Controls/>
     </header>
+    <Scene/>
     <Panel/>
   </main>
 }

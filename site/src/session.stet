@@ -14,7 +14,7 @@ const fader_lead_ms = 150
 pub type Mode = waiting | playing | paused | no_sound
 
 pub var mode = Mode.waiting
-pub var bus = Game([], 0)
+pub var game = Game([], 0)
 
 // The time in the song that the player is hearing.
 pub var now = 0
@@ -22,7 +22,7 @@ pub var now = 0
 var position = Playhead()
 var last_mix: Mix? = none
 
-pub live stage = @bus.stage(@now)
+pub live stage = @game.stage(@now)
 pub live is_counting_in = @now < @position.judged_from
 
 pub fn play() {
@@ -32,7 +32,7 @@ pub fn play() {
   }
 
   Speaker.set_wind(true)
-  @position.resume(@bus, Speaker.read_clock())
+  @position.resume(@game, Speaker.read_clock())
   @mode = :playing
 }
 
@@ -46,8 +46,8 @@ pub fn tap(page_time: F64) {
   if @mode != :playing or not Speaker.wake() { return }
   reading = Speaker.read_clock()
   at = song_time(reading, page_time)
-  outcome = if at < @position.judged_from { Outcome.unjudged } else { @bus.tap(at) }
-  (effect, pitch) = answer_to(outcome, @bus)
+  outcome = if at < @position.judged_from { Outcome.unjudged } else { @game.tap(at) }
+  (effect, pitch) = answer_to(outcome, @game)
   Speaker.play(Cue { voice: :effect(effect), at: reading.written, pitch })
   conduct(reading)
 }
@@ -58,14 +58,14 @@ fn song_time(reading: Reading, page_time: F64) -> Int {
 
 // Tells the speaker what's coming up.
 fn conduct(reading: Reading) {
-  levels = mix_at(@bus, reading.written - @position.origin + fader_lead_ms)
+  levels = mix_at(@game, reading.written - @position.origin + fader_lead_ms)
   if @last_mix != some(levels) {
     Speaker.set_mix(levels)
     @last_mix = levels
   }
 
   (from, to) = @position.advance(reading)
-  for cue in cues_between(@bus, from, to) {
+  for cue in cues_between(@game, from, to) {
     Speaker.play(Cue { ..cue, at: cue.at + @position.origin })
   }
 }
@@ -77,7 +77,7 @@ task keep_time {
     frame_time = await Window.next_frame()
     reading = Speaker.read_clock()
     @now = song_time(reading, frame_time)
-    @bus.pass_time(@now - input_grace_ms)
+    @game.pass_time(@now - input_grace_ms)
     conduct(reading)
   }
 }

@@ -1,0 +1,28 @@
+.panel {
+  display: grid;
+  align-content: start;
+  justify-items: center;
+  gap: 0.75rem;
+  min-height: 14.5rem;
+  padding: 0.25rem 1rem 1rem;
+  text-align: center;
+}
+
+h2 { margin: 0; font-size: clamp(1.15rem, 2.6vw, 1.75rem); font-weight: 700 }
+p { margin: 0.25rem 0 0; color: var(--sage); font-size: 1rem; text-wrap: balance }
+
+.play {
+  height: 3.25rem;
+  padding-inline: 1.75rem;
+  border: 0;
+  border-radius: 2rem;
+  background: var(--shoot);
+  color: var(--soil);
+  font-size: 1.1rem;
+  font-weight: 700;
+}
+
+@media (max-height: 520px) {
+  .panel { gap: 0.25rem; min-height: 0; padding-bottom: 0.25rem }
+  p { margin: 0; font-size: 0.85rem }
+}
