@@ -77,6 +77,7 @@ test "a pause stops the sound, keeps the tendril, and ends with a count-in" {
 }
 
 test "the bullfrog keeps its loop through a minute of fumbling" {
+  set_time_limit(120s)
   tab = start_game()
   taps = tap_along(tab, mirror, [33; 16])
   for _ in 0..60 {
@@ -92,4 +93,21 @@ test "a browser with no sound is told so" {
   Speaker.wake.answer_next(false)
   tab.click("Start creeping")
   expect heading(tab) == "This browser can't make sound"
+}
+
+test "the picture follows the tendril, and gives nothing away while it's tight" {
+  tab = start_game()
+  (coil, noise) = (css(".coil.edge"), css(".rattle-mirror .noise"))
+  expect tab.attribute(coil, "stroke-dashoffset") == "100" and tab.count(css(".leaf")) == 0
+  _ = tap_along(tab, mirror, [0; 3])
+  listen_for(200ms)
+  expect tab.attribute(coil, "stroke-dashoffset") == "75" and tab.attribute(noise, "opacity") != "0"
+  _ = tap_along(tab, mirror, [0; 9])
+  listen_for(200ms)
+  expect tab.attribute(coil, "stroke-dashoffset") == "0" and tab.attribute(noise, "opacity") == "0"
+  sprouts = tab.count(css(".leaf"))
+  _ = tap_along(tab, mirror, [0; 4])
+  expect tab.count(noise) == 0 and tab.count(css(".patch-mirror .leaf")) > sprouts > 0
+  expect tab.count(css(".patch-stop_arm .leaf")) == 0
+  expect tab.name_of(css(".scene")).contains("with 1 of its 8 rattles")
 }

@@ -23,6 +23,7 @@ var position = Playhead()
 var last_mix: Mix? = none
 
 pub live stage = @game.stage(@now)
+pub live levels = mix_at(@game, @now)
 pub live is_counting_in = @now < @position.judged_from
 
 pub fn play() {
@@ -33,6 +34,7 @@ pub fn play() {
 
   Speaker.set_wind(true)
   @position.resume(@game, Speaker.read_clock())
+  @now = @position.cued_until - 1
   @mode = :playing
 }
 
@@ -58,10 +60,10 @@ fn song_time(reading: Reading, page_time: F64) -> Int {
 
 // Tells the speaker what's coming up.
 fn conduct(reading: Reading) {
-  levels = mix_at(@game, reading.written - @position.origin + fader_lead_ms)
-  if @last_mix != some(levels) {
-    Speaker.set_mix(levels)
-    @last_mix = levels
+  coming = mix_at(@game, reading.written - @position.origin + fader_lead_ms)
+  if @last_mix != some(coming) {
+    Speaker.set_mix(coming)
+    @last_mix = coming
   }
 
   (from, to) = @position.advance(reading)
@@ -80,6 +82,13 @@ task keep_time {
     @game.pass_time(@now - input_grace_ms)
     conduct(reading)
   }
+}
+
+// A browser won't make a sound until it's asked, so at first the bus only mimes.
+task mime {
+  run while @mode == :waiting
+
+  loop { @now = (await Window.next_frame()).to_int_clamped() }
 }
 
 // A hidden tab gets no frames, so the song couldn't go on.

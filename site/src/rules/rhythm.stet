@@ -40,6 +40,13 @@ pub fn Rhythm.next_note(self, from: Int) -> Int {
   soonest
 }
 
+// How long ago the latest note sounded.
+pub fn Rhythm.since_note(self, now: Int) -> Int {
+  var age = phrase_ms
+  for onset in @onsets { age = min(age, (now - onset).floor_mod(phrase_ms)) }
+  age
+}
+
 // The notes from `from` up to, but not including, `to`.
 pub fn Rhythm.notes_between(self, from: Int, to: Int) -> List<Note> {
   require to - from <= phrase_ms

@@ -1,6 +1,7 @@
 const tresillo = Rhythm.from_grid("x..x..x.........")
 
 expect tresillo.onsets == [0, 480, 960]
+expect [0, 479, 480, -1].map(now => tresillo.since_note(now)) == [0, 479, 0, 1599]
 expect phrase_start(2559) == 0 and phrase_start(2560) == 2560 and phrase_start(-1) == -2560
 
 test "the next note may be now, or in the next phrase" {

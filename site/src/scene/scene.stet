@@ -1,9 +1,12 @@
 // The picture. It's a stack of layers, so that what moves doesn't make the browser repaint the
 // rest.
-import ../rules/cast { rattle_count }
+import ../rules/cast { Rattle, rattle_count }
 import ../session
 import ./bus { Bus, window_count }
 import ./landscape { Distance, Foreground, Sky }
+import ./foliage { Patch }
+import ./rattles { LoosePart }
+import ./vine { Vine }
 
 pub view Scene() {
   live won = session.game.band.size
@@ -18,9 +21,38 @@ pub view Scene() {
     <div class="world">
       <Layer><Distance/></Layer>
       <Layer><Bus lit_windows={@won - (rattle_count - window_count)}/></Layer>
+      <Layer><LooseParts/></Layer>
+      <Layer><Kudzu/></Layer>
+      <Layer><Growth/></Layer>
       <Layer><Foreground/></Layer>
     </div>
   </div>
+}
+
+view LooseParts() {
+  for rattle in Rattle.all[session.game.band.size..] {
+    <LoosePart
+      rattle={rattle}
+      now={session.now}
+      volume={session.levels.rattles[Int(rattle)].volume}
+    />
+  }
+}
+
+view Growth() {
+  if session.game.rattle() is some(rattle) {
+    <Vine key={rattle} rattle={rattle} grip={session.game.grip(rattle)}/>
+  }
+}
+
+view Kudzu() {
+  for rattle in Rattle.all {
+    <Patch
+      rattle={rattle}
+      grip={session.game.grip(rattle)}
+      is_swallowed={Int(rattle) < session.game.band.size}
+    />
+  }
 }
 
 view Layer(children: view()) {
