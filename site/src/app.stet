@@ -1,6 +1,7 @@
 // Kudzu Takes the Bus: a rhythm game for one key.
-import icons { Icon }
-import ./panel/button { Button }
+import widgets/dialog
+import widgets/toasts
+import ./controls { Controls }
 import ./panel/panel { Panel }
 import ./scene/scene { Scene }
 import ./session
@@ -9,6 +10,9 @@ import ./sound/speaker { Speaker }
 import ./tap_keys { takes_as_tap }
 
 with Speaker = BrowserSpeaker {}
+
+// Nobody loses their band to a stray click.
+claim before session.start_over() { dialog.confirm returned true }
 
 view Page() {
   <main
@@ -24,15 +28,9 @@ view Page() {
     </header>
     <Scene/>
     <Panel/>
+    <dialog.ConfirmDialog/>
+    <toasts.ToastList/>
   </main>
-}
-
-view Controls() {
-  <div class="controls">
-    if session.mode == :playing {
-      <Button on.press={session.pause()}><Icon name={icons.pause}/><span>"Pause"</span></Button>
-    }
-  </div>
 }
 
 // The tap key also starts the game, so nobody has to open their eyes to find a button.

@@ -1,7 +1,7 @@
 import test_tabs { css }
 import ./listener {
-  FakeSpeaker, heading, heard, listen_for, listen_to, next_note, open_game, start_game, tap_along,
-  times_of, volume_of, wait_for_heading, wait_until,
+  FakeSpeaker, full_band, open_saved_game, heading, heard, listen_for, listen_to, next_note,
+  open_game, start_game, tap_along, times_of, volume_of, wait_for_heading, wait_until,
 }
 import ./rules/score { Voice }
 
@@ -110,4 +110,70 @@ test "the picture follows the tendril, and gives nothing away while it's tight" 
   expect tab.count(noise) == 0 and tab.count(css(".patch-mirror .leaf")) > sprouts > 0
   expect tab.count(css(".patch-stop_arm .leaf")) == 0
   expect tab.name_of(css(".scene")).contains("with 1 of its 8 rattles")
+}
+
+test "a reload keeps the creatures and their timing" {
+  tab = start_game()
+  _ = tap_along(tab, mirror, [0; 12])
+  _ = tap_along(tab, mirror, [0, 10, 30, -40])
+  expect tab.stored(:local, "kudzu-band") == `"0.650.1310.1880"`
+  tab.reload()
+  expect tab.is_visible("You've swallowed 1 of the bus's 8 rattles.")
+  tab.press("space")
+  expect heading(tab) == "The band is warming up"
+  wait_for_heading(tab, "Tap along with the creaking stop arm")
+  croaks = times_of(:creature(:bullfrog))
+  expect croaks[..5].map(at => at - croaks[0]) == [0, 650, 1310, 1880, 2560]
+}
+
+test "starting over asks first, and then the first rattle can be won again" {
+  tab = open_saved_game(3)
+  tab.click("Start creeping")
+  listen_for(3s)
+  tab.click("Start over")
+  tab.click("Cancel")
+  expect heading(tab) == "Paused" and tab.count(css(".rattle-mirror")) == 0
+  tab.click("Start over")
+  tab.click("Clear the bus")
+  expect tab.stored(:local, "kudzu-band") == `""` and tab.count(css(".leaf")) == 0
+  tab.press("space")
+  listen_to(mirror, 4)
+  _ = tap_along(tab, mirror, [0; 16])
+  expect heading(tab) == "Swallowed!"
+}
+
+test "the last seat brings one toot, even with a pause, and then a link to the band" {
+  tab = open_saved_game(7)
+  tab.click("Start creeping")
+  wait_for_heading(tab, "Tap along with the spring in the last seat")
+  _ = tap_along(tab, :rattle(:spring), [5; 28])
+  expect times_of(:effect(:horn)).is_empty() and not tab.is_visible("Copy a link to your band")
+  wait_for_heading(tab, "…toot")
+  tab.press("escape")
+  tab.press("space")
+  wait_for_heading(tab, "The bus is yours")
+  listen_for(6s)
+  expect times_of(:effect(:horn)).size == 1
+  tab.click("Copy a link to your band")
+  link = tab.copied() else ""
+  expect link.ends_with("/?band={full_band.cut_last('_').0}_5.325.485.805.1445.1765.2245")
+}
+
+test "a friend's link plays their band, and leaves your own alone" {
+  tab = open_saved_game(2)
+  tab.visit("/?band={full_band}")
+  expect heading(tab) == "Someone has grown you a band" and not tab.is_visible("Start over")
+  tab.click("Strike up the band")
+  listen_for(3s)
+  peeps = times_of(:creature(:spring_peeper))
+  expect peeps[..4].map(at => at - peeps[0]) == [0, 350, 470, 760]
+  tab.click("Grow your own")
+  expect tab.is_visible("You've swallowed 2 of the bus's 8 rattles.")
+  tab.reload()
+  expect heading(tab) == "Welcome back" and tab.is_visible("Start over")
+}
+
+test "a link that's been cut short says so" {
+  tab = open_game(address: "/?band={full_band.first_bytes(each(17, 40))}")
+  expect heading(tab) == "That link has lost its band, but here's your own bus."
 }

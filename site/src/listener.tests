@@ -1,4 +1,5 @@
 // A fake speaker, and a player who has their eyes shut and goes only by what comes out of it.
+import json
 import test_tabs { BrowserTab, css, open_tab, wait }
 import ./rules/cast { Rattle }
 import ./rules/mix { Mix }
@@ -9,6 +10,11 @@ import ./sound/speaker { Speaker }
 // Sound takes this long to reach the ear. It's more than a tap may be off by, so a page that judged
 // taps by the wrong clock would fail every test.
 pub const latency_ms = 180
+
+// A whole band, as it's saved and linked.
+pub const full_band = "-20.650.1300.1950_600.930.1900_320.960.1600.2240_10.500.1000.1900.2300"
+  + "_-60.480.990.1650.2000_300.850.1290.1700.2100_30.500.700.1100.1400.1800"
+  + "_0.350.470.760.1500.1790.2200"
 
 pub data FakeSpeaker {}
 
@@ -21,7 +27,7 @@ pub FakeSpeaker is Speaker {
 
   fn play(self, _cue: Cue) {}
   fn set_mix(self, _mix: Mix) {}
-  fn set_wind(self, _is_blowing: Bool) {}
+  fn gust(self) {}
 }
 
 // A page test's clock starts at 09:00 on 2027-03-01, and its events are stamped from then.
@@ -86,6 +92,14 @@ pub fn wait_for_heading(tab: BrowserTab, text: Str) {
 pub fn open_game(address: Str = "/") -> BrowserTab {
   tab = open_tab(address)
   tab.set_frame_rate(5)
+  tab
+}
+
+// Opens the page for someone who has already won the first creatures of `full_band`.
+pub fn open_saved_game(won: Int) -> BrowserTab {
+  tab = open_game()
+  tab.store(:local, "kudzu-band", json.quote(full_band.split('_').list()[..won].join("_")))
+  tab.reload()
   tab
 }
 

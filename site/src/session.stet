@@ -1,5 +1,6 @@
 // The game as it's being played. This joins the rules to the speaker and to the passing frames.
-import ./rules/game { Game, Outcome }
+import ./keepsake
+import ./rules/game { Band, Game, Outcome }
 import ./rules/mix { Mix, mix_at }
 import ./rules/playhead { Playhead, Reading }
 import ./rules/score { Cue, answer_to, cues_between }
@@ -14,10 +15,13 @@ const fader_lead_ms = 150
 pub type Mode = waiting | playing | paused | no_sound
 
 pub var mode = Mode.waiting
-pub var game = Game([], 0)
+pub var game = Game(keepsake.linked_band else keepsake.own_band, 0)
 
 // The time in the song that the player is hearing.
 pub var now = 0
+
+// A band that was saved or linked opens with a solo, though nothing has just been swallowed.
+pub var is_warming_up = true
 
 var position = Playhead()
 var last_mix: Mix? = none
@@ -32,16 +36,32 @@ pub fn play() {
     return
   }
 
-  Speaker.set_wind(true)
   @position.resume(@game, Speaker.read_clock())
   @now = @position.cued_until - 1
   @mode = :playing
 }
 
 pub fn pause() {
-  if @mode != :playing { return }
-  Speaker.set_wind(false)
-  @mode = :paused
+  if @mode == :playing { @mode = :paused }
+}
+
+pub fn start_over() {
+  keepsake.save([])
+  begin_with([])
+}
+
+// Leaves a friend's band for the player's own bus.
+pub fn go_home() {
+  keepsake.forget_link()
+  begin_with(keepsake.own_band)
+}
+
+fn begin_with(band: Band) {
+  pause()
+  @game = Game(band, 0)
+  @position = Playhead()
+  @is_warming_up = true
+  @mode = :waiting
 }
 
 pub fn tap(page_time: F64) {
@@ -52,6 +72,10 @@ pub fn tap(page_time: F64) {
   (effect, pitch) = answer_to(outcome, @game)
   Speaker.play(Cue { voice: :effect(effect), at: reading.written, pitch })
   conduct(reading)
+  if outcome == :swallowed {
+    @is_warming_up = false
+    keepsake.save(@game.band)
+  }
 }
 
 fn song_time(reading: Reading, page_time: F64) -> Int {
@@ -81,6 +105,15 @@ task keep_time {
     @now = song_time(reading, frame_time)
     @game.pass_time(@now - input_grace_ms)
     conduct(reading)
+  }
+}
+
+task blow {
+  run while @mode == :playing
+
+  loop {
+    Speaker.gust()
+    await sleep(1s)
   }
 }
 

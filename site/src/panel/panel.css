@@ -11,11 +11,14 @@
 h2 { margin: 0; font-size: clamp(1.15rem, 2.6vw, 1.75rem); font-weight: 700 }
 p { margin: 0.25rem 0 0; color: var(--sage); font-size: 1rem; text-wrap: balance }
 
+.actions { display: flex; flex-wrap: wrap; align-items: center; justify-content: center; gap: 0.75rem }
+.actions:empty { display: none }
+.actions :global(button) { border-radius: 2rem }
+
 .play {
   height: 3.25rem;
   padding-inline: 1.75rem;
   border: 0;
-  border-radius: 2rem;
   background: var(--shoot);
   color: var(--soil);
   font-size: 1.1rem;

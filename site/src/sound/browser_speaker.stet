@@ -31,7 +31,7 @@ pub BrowserSpeaker is Speaker {
     }
   }
 
-  fn set_wind(self, is_blowing: Bool) { the_desk().set_wind(is_blowing) }
+  fn gust(self) { the_desk().gust() }
 }
 
 fn the_desk() -> Desk {

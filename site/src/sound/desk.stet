@@ -36,8 +36,11 @@ pub fn Desk.set_level(self, voice: Voice, level: Level) {
   channel.muffler.gain.set_target_at_time(-deepest_muffle * F64(level.muffling) / 100.0, now, 0.03)
 }
 
-pub fn Desk.set_wind(self, is_blowing: Bool) {
-  @wind.gain.set_target_at_time(if is_blowing { 0.1 } else { 0.0 }, @context.current_time, 0.3)
+pub fn Desk.gust(self) {
+  now = @context.current_time
+  @wind.gain.cancel_scheduled_values(now)
+  @wind.gain.set_target_at_time(0.1, now, 0.3)
+  @wind.gain.set_target_at_time(0.0, now + 1.2, 0.3)
 }
 
 fn Desk.channel(self, voice: Voice) -> Channel {

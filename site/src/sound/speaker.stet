@@ -12,5 +12,7 @@ pub port Speaker {
   // Here the cue's time is on the speaker's clock.
   play(cue: Cue)
   set_mix(mix: Mix)
-  set_wind(is_blowing: Bool)
+
+  // Keeps the wind blowing for a little over a second.
+  gust()
 }

@@ -1,0 +1,26 @@
+// Bands that outlast the page: the player's own in the browser's storage, and a friend's in a link.
+import browser
+import router
+import storage
+import ./rules/band_code
+import ./rules/cast { rattle_count }
+import ./rules/game { Band }
+
+live saved = storage.slot<Text>("kudzu-band", "")
+
+pub live own_band: Band = band_code.decode(@saved.value) else []
+pub live linked_band = full_band(router.query("band") else "")
+pub live has_broken_link = router.query("band") is not none and @linked_band is none
+
+fn full_band(code: Str) -> Band? {
+  band = try band_code.decode(code)
+  if band.size == rattle_count { band } else { none }
+}
+
+pub fn save(band: Band) { @saved.set(band_code.encode(band)) }
+
+pub fn link_to(band: Band) -> Text {
+  "{window.location.origin}{window.location.pathname}?band={band_code.encode(band)}"
+}
+
+pub fn forget_link() { router.replace("?") }

@@ -1,0 +1,30 @@
+import ./game { Game }
+import ./players { game_after, hit }
+
+type Wobble = Int where -120 <= it <= 120
+
+expect encode(game_after(2, late: -9).band) == "-9.631.1271.1911_631.951.1911"
+expect decode("") == some([])
+
+test "any band that's played reads back the same" (wobbles: [Wobble; 11]) {
+  var game = Game([], 0), taps = 0
+  while game.tendril is not none {
+    if hit(edit game, late: wobbles[taps % 11]) == :swallowed {
+      expect decode(encode(game.band)) == game.band
+    }
+
+    taps += 1
+  }
+}
+
+test "a code that's damaged is refused" {
+  code = each(
+    "frog",
+    "0.640.1280",
+    "0.640.1280.1920.2000",
+    "0.640.1280.2041",
+    "-9223372036854775808.640.1280.1920",
+    encode(game_after(8).band) + "_0",
+  )
+  expect decode(code) is none
+}
