@@ -61,3 +61,7 @@ h1 span { display: inline-block; color: var(--cream) }
   /* Only the icons show, but a screen reader still has the words. */
   .controls span { position: absolute; width: 1px; overflow: hidden; clip-path: inset(50%) }
 }
+
+@media (prefers-reduced-motion: reduce) {
+  main * { animation: none !important; transition: none !important }
+}

@@ -177,3 +177,19 @@ test "a link that's been cut short says so" {
   tab = open_game(address: "/?band={full_band.first_bytes(each(17, 40))}")
   expect heading(tab) == "That link has lost its band, but here's your own bus."
 }
+
+test "each creature that's been won is on the bus, and a frog's throat swells as it's heard" {
+  tab = open_saved_game(4)
+  expect tab.count(css(".scene .dancer")) == 4 and tab.count(css(".window.lit")) == 1
+  tab.click("Start creeping")
+  tab.set_frame_rate(60)
+  listen_for(1s)
+  croak = next_note(:creature(:bullfrog))
+  var widths = List<F64>()
+  for time in [croak - 20, croak + 20] {
+    wait_until(time)
+    widths.push(tab.attribute(css(".singer-bullfrog .throat"), "rx")?.to_float() else 0.0)
+  }
+
+  expect 12.0 < widths[0] < 13.0 and widths[1] > 26.0
+}

@@ -19,7 +19,7 @@ pub view Sky() {
 
 pub view Distance() {
   <circle class="sun" cx="850" cy="96" r="44"/>
-  <path class="moon" d="M900 50a40 40 0 1 0 42 52a34 34 0 0 1-42-52"/>
+  <path class="moon" d="M1142 84a30 30 0 1 0 31 39a26 26 0 0 1-31-39"/>
   <path class="far" d={far_pines}/>
   <path class="near" d={near_pines}/>
   <g class="daylit">

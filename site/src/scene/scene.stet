@@ -3,14 +3,32 @@
 import ../rules/cast { Rattle, rattle_count }
 import ../session
 import ./bus { Bus, window_count }
-import ./landscape { Distance, Foreground, Sky }
 import ./foliage { Patch }
+import ./landscape { Distance, Foreground, Sky }
+import ./party { Fireflies, Flowers, Toot }
+import ./places { place_of }
 import ./rattles { LoosePart }
+import ./singers { Singer }
 import ./vine { Vine }
 
-pub view Scene() {
-  live won = session.game.band.size
+const width = 1200.0
 
+live won = session.game.band.size
+
+// A narrow screen can't show the whole bus, so it follows this rattle.
+live subject: Rattle? = match session.stage {
+  :winding(rattle) | :holding(rattle) | :solo(rattle) if session.mode != :waiting => rattle
+  else => none
+}
+
+// At the party the bus bounces on its springs, in time with the bullfrog.
+live bounce = if session.stage == :party {
+  (-F64(session.game.band[0].since_note(session.now)) / 200.0).exp()
+} else {
+  0.0
+}
+
+pub view Scene() {
   <div
     class="scene"
     role="img"
@@ -18,43 +36,48 @@ pub view Scene() {
     style.--dusk={F64(@won) / F64(rattle_count)}
   >
     <Sky/>
-    <div class="world">
+    <div
+      class="world"
+      class.close-up={@subject is not none}
+      style.--focus={@subject.map(rattle => place_of(rattle).x / width) else 0.5}
+    >
       <Layer><Distance/></Layer>
-      <Layer><Bus lit_windows={@won - (rattle_count - window_count)}/></Layer>
-      <Layer><LooseParts/></Layer>
-      <Layer><Kudzu/></Layer>
-      <Layer><Growth/></Layer>
+      <div class="springs" style.scale="1 {1.0 - 0.025 * @bounce}">
+        <Layer><Bus lit_windows={@won - (rattle_count - window_count)}/></Layer>
+        <Layer><LooseParts/></Layer>
+        <div class="shaded"><Layer><Kudzu/></Layer></div>
+        <Layer><Performers/></Layer>
+      </div>
       <Layer><Foreground/></Layer>
     </div>
+    <Fireflies count={6 * max(@won - 3, 0)}/>
   </div>
 }
 
 view LooseParts() {
-  for rattle in Rattle.all[session.game.band.size..] {
-    <LoosePart
-      rattle={rattle}
-      now={session.now}
-      volume={session.levels.rattles[Int(rattle)].volume}
-    />
-  }
-}
-
-view Growth() {
-  if session.game.rattle() is some(rattle) {
-    <Vine key={rattle} rattle={rattle} grip={session.game.grip(rattle)}/>
+  for rattle in Rattle.all[@won..] {
+    volume = session.levels.rattles[Int(rattle)].volume
+    <LoosePart rattle={rattle} now={session.now} volume={volume}/>
   }
 }
 
 view Kudzu() {
   for rattle in Rattle.all {
-    <Patch
-      rattle={rattle}
-      grip={session.game.grip(rattle)}
-      is_swallowed={Int(rattle) < session.game.band.size}
-    />
+    <Patch rattle={rattle} grip={session.game.grip(rattle)} is_swallowed={Int(rattle) < @won}/>
   }
+  if session.stage is :horn | :party { <Flowers/> }
+}
+
+view Performers() {
+  if session.game.rattle() is some(rattle) {
+    <Vine key={rattle} rattle={rattle} grip={session.game.grip(rattle)}/>
+  }
+  for index, song in session.game.band key index {
+    <Singer rattle={Rattle.all[index]} song={song} now={session.now}/>
+  }
+  if session.stage == :horn { <Toot/> }
 }
 
 view Layer(children: view()) {
-  <svg class="layer" viewBox="0 0 1200 560" aria-hidden="true">children()</svg>
+  <svg class="layer" viewBox="0 0 {width} 560" aria-hidden="true">children()</svg>
 }
