@@ -41,10 +41,12 @@ pub fn times_of(voice: Voice) -> List<Int> {
   cues.filter(cue => cue.voice == voice).map(cue => cue.at).sorted()
 }
 
-pub fn volume_of(rattle: Rattle) -> Int {
+pub fn last_mix() -> Mix {
   last = Speaker.set_mix.calls.last() else panic("nothing has been mixed")
-  last.args.mix.rattles[Int(rattle)].volume
+  last.args.mix
 }
+
+pub fn volume_of(rattle: Rattle) -> Int { last_mix().rattles[Int(rattle)].volume }
 
 // The fake's clock only moves between one `wait` and the next, so these two take short steps.
 pub fn wait_until(time: Int) {

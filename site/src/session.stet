@@ -3,8 +3,10 @@ import ./keepsake
 import ./rules/game { Band, Game, Outcome }
 import ./rules/mix { Mix, mix_at }
 import ./rules/playhead { Playhead, Reading }
+import ./rules/rhythm { phrase_ms }
 import ./rules/score { Cue, answer_to, cues_between }
 import ./sound/speaker { Speaker }
+import ./rules/cast { Rattle }
 
 // A key press can reach the page after a later frame has, so frames wait this long to count a miss.
 const input_grace_ms = 100
@@ -14,11 +16,16 @@ const fader_lead_ms = 150
 
 pub type Mode = waiting | playing | paused | no_sound
 
+pub data Tap { at: Int, is_hit: Bool }
+
 pub var mode = Mode.waiting
 pub var game = Game(keepsake.linked_band else keepsake.own_band, 0)
 
 // The time in the song that the player is hearing.
 pub var now = 0
+
+pub var recent_taps: List<Tap> = []
+pub var spotlight: Rattle? = none
 
 // A band that was saved or linked opens with a solo, though nothing has just been swallowed.
 pub var is_warming_up = true
@@ -60,6 +67,8 @@ fn begin_with(band: Band) {
   pause()
   @game = Game(band, 0)
   @position = Playhead()
+  @recent_taps = []
+  @spotlight = none
   @is_warming_up = true
   @mode = :waiting
 }
@@ -72,10 +81,20 @@ pub fn tap(page_time: F64) {
   (effect, pitch) = answer_to(outcome, @game)
   Speaker.play(Cue { voice: :effect(effect), at: reading.written, pitch })
   conduct(reading)
+  if outcome != :unjudged { remember(Tap { at, is_hit: outcome != :missed }) }
   if outcome == :swallowed {
     @is_warming_up = false
     keepsake.save(@game.band)
   }
+}
+
+pub fn toggle_spotlight(rattle: Rattle) {
+  @spotlight = if @spotlight == some(rattle) { none } else { rattle }
+}
+
+fn remember(latest: Tap) {
+  @recent_taps.retain(earlier => latest.at - earlier.at < phrase_ms)
+  @recent_taps.push(latest)
 }
 
 fn song_time(reading: Reading, page_time: F64) -> Int {
@@ -84,7 +103,7 @@ fn song_time(reading: Reading, page_time: F64) -> Int {
 
 // Tells the speaker what's coming up.
 fn conduct(reading: Reading) {
-  coming = mix_at(@game, reading.written - @position.origin + fader_lead_ms)
+  coming = mix_at(@game, reading.written - @position.origin + fader_lead_ms, spotlight: @spotlight)
   if @last_mix != some(coming) {
     Speaker.set_mix(coming)
     @last_mix = coming

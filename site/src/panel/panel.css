@@ -2,14 +2,16 @@
   display: grid;
   align-content: start;
   justify-items: center;
-  gap: 0.75rem;
-  min-height: 14.5rem;
-  padding: 0.25rem 1rem 1rem;
+  gap: 0.25rem;
+  padding: 0.25rem 1rem 0.75rem;
   text-align: center;
 }
 
 h2 { margin: 0; font-size: clamp(1.15rem, 2.6vw, 1.75rem); font-weight: 700 }
 p { margin: 0.25rem 0 0; color: var(--sage); font-size: 1rem; text-wrap: balance }
+
+/* This keeps its height whatever is in it, so that the picture doesn't jump. */
+.middle { display: grid; place-items: center; align-content: center; gap: 0.5rem; width: 100%; min-height: 5.5rem }
 
 .actions { display: flex; flex-wrap: wrap; align-items: center; justify-content: center; gap: 0.75rem }
 .actions:empty { display: none }
@@ -25,7 +27,11 @@ p { margin: 0.25rem 0 0; color: var(--sage); font-size: 1rem; text-wrap: balance
   font-weight: 700;
 }
 
+@media (max-width: 760px) and (min-height: 521px) {
+  .caption { min-height: 6.25rem; align-content: center }
+}
+
 @media (max-height: 520px) {
-  .panel { gap: 0.25rem; min-height: 0; padding-bottom: 0.25rem }
+  .panel { gap: 0; padding-bottom: 0 }
   p { margin: 0; font-size: 0.85rem }
 }

@@ -1,11 +1,13 @@
-// The words under the picture, which say what's happening and what to do.
+// Everything that's under the picture.
 import icons { Icon }
 import widgets/toasts
 import ../keepsake
-import ../rules/cast { rattle_count }
-import ../rules/game { Stage }
 import ../session
 import ./button { Button }
+import ./caption { caption }
+import ./phrase { Attempt, Recording, Tightness }
+import ./roster { Roster }
+import ../rules/cast { Rattle }
 
 pub view Panel() {
   <section class="panel">
@@ -14,8 +16,26 @@ pub view Panel() {
       <h2>{heading}</h2>
       <p>{hint}</p>
     </div>
-    <Actions/>
+    <div class="middle">
+      if session.mode == :playing { <Timing/> }
+      <Actions/>
+    </div>
+    <Roster/>
   </section>
+}
+
+view Timing() {
+  live soloist: Rattle? = match session.stage {
+    :solo(rattle) if not session.is_warming_up => rattle
+    else => session.spotlight
+  }
+
+  if @soloist is some(rattle) {
+    <Recording rattle={rattle} song={session.game.band[Int(rattle)]}/>
+  } else if session.stage is :winding(rattle) | :holding(rattle) {
+    <Attempt rattle={rattle}/>
+    if session.game.tendril is some(tendril) { <Tightness tendril={tendril}/> }
+  }
 }
 
 view Actions() {
@@ -52,53 +72,4 @@ view PlayButton(label: Str) {
     <Icon name={icons.play}/>
     {label}
   </Button>
-}
-
-fn caption() -> (Text, Text) {
-  match session.mode {
-    :waiting => greeting()
-    :paused => ("Paused", "Kudzu can wait.")
-    :no_sound => ("This browser can't make sound", "The game is played by ear, so try another.")
-    :playing => stage_caption(session.stage)
-  }
-}
-
-fn greeting() -> (Text, Text) {
-  how_to_play =
-    "Turn your sound on, and tap along with the loudest rattle until you've swallowed it."
-  if keepsake.has_broken_link {
-    return ("That link has lost its band, but here's your own bus.", how_to_play)
-  }
-
-  if keepsake.linked_band is not none {
-    return (
-      "Someone has grown you a band",
-      "Turn your sound on. Every wobble is one of their taps.",
-    )
-  }
-
-  won = session.game.band.size
-  if won == 0 {
-    return ("You are the kudzu. This bus is too loud.", how_to_play)
-  }
-
-  ("Welcome back", "You've swallowed {won} of the bus's {rattle_count} rattles.")
-}
-
-fn stage_caption(stage: Stage) -> (Text, Text) {
-  match stage {
-    :winding(rattle) | :holding(rattle) if session.is_counting_in =>
-      ("Listen…", "Get ready for the {rattle.title}.")
-    :winding(rattle) =>
-      ("Tap along with the {rattle.title}", "Press Space or any letter, or tap anywhere.")
-    :holding(_) => ("Now from memory", "It's gone quiet. Hold the beat for one more phrase.")
-    :solo(_) if session.is_warming_up => ("The band is warming up", "They remember every tap.")
-    :solo(rattle) => (
-      "Swallowed!",
-      "The {rattle.creature.title.lower_ascii()} sings it back just as you played it.",
-    )
-    :horn => ("…toot", "The bus has the last word.")
-    :party if keepsake.linked_band is not none => ("Your friend's bus", "Tap to rustle along.")
-    :party => ("The bus is yours", "Every wobble in this band is one of your own.")
-  }
 }

@@ -107,10 +107,10 @@ fn kind_of_hit(tendril: Tendril) -> Outcome {
   if not tendril.is_tight() { :wound } else if tendril.held.is_empty() { :tightened } else { :held }
 }
 
+fn rhythm_of(taps: [Int]) -> Rhythm { Rhythm { onsets: taps.map(onset_of).sorted() } }
+
 // A tap that's early for the downbeat gets a negative onset, so that it's still the first note.
-fn rhythm_of(taps: [Int]) -> Rhythm {
-  Rhythm { onsets: taps.map(at => at - phrase_start(at + window_ms)).sorted() }
-}
+pub fn onset_of(time: Int) -> Int { time - phrase_start(time + window_ms) }
 
 // The song sounds a whole number of phrases from each tap, and at no other time.
 spec fn repeats_taps(song: Rhythm, taps: [Int]) -> Bool {

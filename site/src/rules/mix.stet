@@ -1,6 +1,6 @@
 // How loud each part of the bus is. Volumes and muffling are percentages.
 import ./cast { Creature, Rattle }
-import ./game { Game }
+import ./game { Game, Stage }
 
 // The mirror, the stop arm and the drip are all heard from the start.
 const outside_count = 3
@@ -13,10 +13,11 @@ pub data Level { volume: Int, muffling: Int }
 // Each list is in the order of the cast.
 pub data Mix { rattles: List<Level>, creatures: List<Level> }
 
-pub fn mix_at(game: Game, now: Int) -> Mix {
+// At the party, the player may put the spotlight on one rattle's creature.
+pub fn mix_at(game: Game, now: Int, spotlight: Rattle? = none) -> Mix {
   Mix {
     rattles: Rattle.all.map(rattle => rattle_level(game, rattle, now)),
-    creatures: Creature.all.map(creature => creature_level(game, creature, now)),
+    creatures: Creature.all.map(creature => creature_level(game.stage(now), creature, spotlight)),
   }
 }
 
@@ -41,11 +42,12 @@ fn rattle_level(game: Game, rattle: Rattle, now: Int) -> Level {
   }
 }
 
-fn creature_level(game: Game, creature: Creature, now: Int) -> Level {
-  volume = match game.stage(now) {
+fn creature_level(stage: Stage, creature: Creature, spotlight: Rattle?) -> Level {
+  volume = match stage {
     :solo(rattle) => if rattle.creature == creature { 100 } else { 45 }
     :winding(_) | :holding(_) => 28
     :horn => 15
+    :party if spotlight is some(rattle) => if rattle.creature == creature { 100 } else { 15 }
     :party => 75
   }
 
@@ -53,8 +55,14 @@ fn creature_level(game: Game, creature: Creature, now: Int) -> Level {
 }
 
 // Someone with their eyes shut can always tell which part to follow, and when they're on their own.
-pub proof fn the_lead_stands_out(game: Game, now: Int, other: Rattle, creature: Creature) {
-  spec mix = mix_at(game, now)
+pub proof fn the_lead_stands_out(
+  game: Game,
+  now: Int,
+  spotlight: Rattle?,
+  other: Rattle,
+  creature: Creature,
+) {
+  spec mix = mix_at(game, now, spotlight: spotlight)
   claim if game.stage(now) is :winding(lead) {
     mix.rattles[Int(lead)].volume > mix.creatures[Int(creature)].volume
       and (other == lead or mix.rattles[Int(lead)].volume >= 3 * mix.rattles[Int(other)].volume)

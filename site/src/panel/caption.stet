@@ -1,0 +1,56 @@
+// A heading and a hint, which say what's happening and what to do.
+import ../keepsake
+import ../rules/cast { rattle_count }
+import ../rules/game { Stage }
+import ../session
+
+pub fn caption() -> (Text, Text) {
+  match session.mode {
+    :waiting => greeting()
+    :paused => ("Paused", "Kudzu can wait.")
+    :no_sound => ("This browser can't make sound", "The game is played by ear, so try another.")
+    :playing => stage_caption(session.stage)
+  }
+}
+
+fn greeting() -> (Text, Text) {
+  how_to_play =
+    "Turn your sound on, and tap along with the loudest rattle until you've swallowed it."
+  if keepsake.has_broken_link {
+    return ("That link has lost its band, but here's your own bus.", how_to_play)
+  }
+
+  if keepsake.linked_band is not none {
+    return (
+      "Someone has grown you a band",
+      "Turn your sound on. Every wobble is one of their taps.",
+    )
+  }
+
+  won = session.game.band.size
+  if won == 0 {
+    return ("You are the kudzu. This bus is too loud.", how_to_play)
+  }
+
+  ("Welcome back", "You've swallowed {won} of the bus's {rattle_count} rattles.")
+}
+
+fn stage_caption(stage: Stage) -> (Text, Text) {
+  match stage {
+    :winding(rattle) | :holding(rattle) if session.is_counting_in =>
+      ("Listen…", "Get ready for the {rattle.title}.")
+    :winding(rattle) =>
+      ("Tap along with the {rattle.title}", "Press Space or any letter, or tap anywhere.")
+    :holding(_) => ("Now from memory", "It's gone quiet. Hold the beat for one more phrase.")
+    :solo(_) if session.is_warming_up => ("The band is warming up", "They remember every tap.")
+    :solo(rattle) => (
+      "Swallowed!",
+      "The {rattle.creature.title.lower_ascii()} sings it back just as you played it.",
+    )
+    :horn => ("…toot", "The bus has the last word.")
+    :party if keepsake.linked_band is not none =>
+      ("Your friend's bus", "Tap to rustle along, or pick a singer for a solo.")
+    :party =>
+      ("The bus is yours", "Every wobble in this band is your own. Pick a singer for a solo.")
+  }
+}
