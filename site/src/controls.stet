@@ -2,8 +2,11 @@
 import icons { Icon }
 import widgets/dialog
 import ./keepsake
-import ./panel/button { Button }
+import ./panel/button { Button, focus_field }
 import ./session
+import ./sound_check { SoundCheck }
+
+var is_checking_sound = false
 
 pub view Controls() {
   <div class="controls">
@@ -12,10 +15,25 @@ pub view Controls() {
         <Icon name={icons.rotate_ccw}/><span>"Start over"</span>
       </Button>
     }
+    <Button on.press={check_sound()}>
+      <Icon name={icons.headphones}/><span>"Sound check"</span>
+    </Button>
     if session.mode == :playing {
       <Button on.press={session.pause()}><Icon name={icons.pause}/><span>"Pause"</span></Button>
     }
   </div>
+  if @is_checking_sound { <SoundCheck on.close={end_sound_check()}/> }
+}
+
+fn check_sound() {
+  session.pause()
+  @is_checking_sound = session.wake_speaker()
+}
+
+// A dialog hands the focus back to its button, where Space would open it again.
+fn end_sound_check() {
+  @is_checking_sound = false
+  focus_field()
 }
 
 action ask_to_start_over() {
@@ -30,4 +48,6 @@ action ask_to_start_over() {
   ) {
     session.start_over()
   }
+
+  focus_field()
 }

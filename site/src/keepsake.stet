@@ -1,14 +1,18 @@
-// Bands that outlast the page: the player's own in the browser's storage, and a friend's in a link.
+// What outlasts the page: the player's band and lag in the browser's storage, and a friend's band
+// in a link.
 import browser
 import router
 import storage
 import ./rules/band_code
 import ./rules/cast { rattle_count }
 import ./rules/game { Band }
+import ./rules/lag { Lag }
 
-live saved = storage.slot<Text>("kudzu-band", "")
+live saved_band = storage.slot<Text>("kudzu-band", "")
+live saved_lag = storage.slot<Int>("kudzu-lag", 0)
 
-pub live own_band: Band = band_code.decode(@saved.value) else []
+pub live lag_ms: Lag = Lag.of(@saved_lag.value) else 0
+pub live own_band: Band = band_code.decode(@saved_band.value) else []
 pub live linked_band = full_band(router.query("band") else "")
 pub live has_broken_link = router.query("band") is not none and @linked_band is none
 
@@ -17,7 +21,9 @@ fn full_band(code: Str) -> Band? {
   if band.size == rattle_count { band } else { none }
 }
 
-pub fn save(band: Band) { @saved.set(band_code.encode(band)) }
+pub fn save(band: Band) { @saved_band.set(band_code.encode(band)) }
+
+pub fn save_lag(measured: Lag) { @saved_lag.set(measured) }
 
 pub fn link_to(band: Band) -> Text {
   "{window.location.origin}{window.location.pathname}?band={band_code.encode(band)}"

@@ -37,12 +37,14 @@ pub live stage = @game.stage(@now)
 pub live levels = mix_at(@game, @now)
 pub live is_counting_in = @now < @position.judged_from
 
-pub fn play() {
-  if not Speaker.wake() {
-    @mode = :no_sound
-    return
-  }
+// Returns false if there's no sound to be had.
+pub fn wake_speaker() -> Bool {
+  if not Speaker.wake() { @mode = :no_sound }
+  @mode != :no_sound
+}
 
+pub fn play() {
+  if not wake_speaker() { return }
   @position.resume(@game, Speaker.read_clock())
   @now = @position.cued_until - 1
   @mode = :playing
@@ -74,7 +76,7 @@ fn begin_with(band: Band) {
 }
 
 pub fn tap(page_time: F64) {
-  if @mode != :playing or not Speaker.wake() { return }
+  if @mode != :playing or not wake_speaker() { return }
   reading = Speaker.read_clock()
   at = song_time(reading, page_time)
   outcome = if at < @position.judged_from { Outcome.unjudged } else { @game.tap(at) }
@@ -98,7 +100,7 @@ fn remember(latest: Tap) {
 }
 
 fn song_time(reading: Reading, page_time: F64) -> Int {
-  reading.heard_at(page_time.round().to_int_clamped()) - @position.origin
+  reading.heard_at(page_time.round().to_int_clamped()) - keepsake.lag_ms - @position.origin
 }
 
 // Tells the speaker what's coming up.

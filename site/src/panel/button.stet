@@ -6,7 +6,7 @@ pub view Button(children: view(), on.press, ...button) {
     on.pointerdown={event.stop_propagation()}
     on.keydown={if event.key is " " | "Enter" { event.stop_propagation() }}
     on.click={
-      Window.focus("field")
+      focus_field()
       on.press()
     }
     ...
@@ -14,3 +14,5 @@ pub view Button(children: view(), on.press, ...button) {
     children()
   </button>
 }
+
+pub fn focus_field() { Window.focus("field") }
