@@ -142,7 +142,7 @@ task blow {
 task mime {
   run while @mode == :waiting
 
-  loop { @now = (await Window.next_frame()).to_int_clamped() }
+  loop { @now = (await Window.next_frame()).to_int_clamped() % phrase_ms }
 }
 
 // A hidden tab gets no frames, so the song couldn't go on.

@@ -73,7 +73,9 @@ fn open_air(context: AudioContext) -> AudioNode {
 
   input = GainNode(context)
   limiter = DynamicsCompressorNode(context, threshold: -7, knee: 4, ratio: 14, attack: 0.002)
-  echo = ConvolverNode(context, buffer: buffer_of(tails))
+
+  // Unlike a voice, an echo isn't resampled, and has to be at the device's own rate.
+  echo = ConvolverNode(context, buffer: buffer_of(tails, rate: context.sample_rate))
   input.connect(echo).connect(GainNode(context, gain: 0.16)).connect(limiter)
   input.connect(limiter).connect(GainNode(context, gain: 0.8)).connect(context.destination)
   input
@@ -95,9 +97,9 @@ fn wind(context: AudioContext, output: AudioNode) -> GainNode {
   fader
 }
 
-fn buffer_of(channels: [Wave]) -> AudioBuffer {
+fn buffer_of(channels: [Wave], rate: F64 = sample_rate) -> AudioBuffer {
   length = channels[0].samples.size
-  buffer = AudioBuffer(length: length, number_of_channels: channels.size, sample_rate: sample_rate)
+  buffer = AudioBuffer(length: length, number_of_channels: channels.size, sample_rate: rate)
   for index, channel in channels {
     buffer.copy_to_channel(channel.samples.map(sample => F32(sample)), index)
   }
