@@ -266,3 +266,42 @@ test "a sound check that's abandoned changes nothing, and the game carries on" {
   _ = tap_along(tab, mirror, [0])
   expect tab.count(css(".turn.done")) == 4 and times_of(:effect(:knock)) == knocks
 }
+
+test "after the briefest pause, the count-in waits for the notes that were on their way" {
+  tab = start_game()
+  _ = tap_along(tab, mirror, [0; 2])
+  listen_for(400ms)
+  last_cued = Speaker.play.calls.map(call => call.args.cue.at).max() else 0
+  tab.press("escape")
+  cued_count = Speaker.play.calls.size
+  tab.press("space")
+  listen_for(1s)
+  expect Speaker.play.calls[cued_count..].all(call => call.args.cue.at > last_cued)
+  expect tab.count(css(".hit")) == 0
+}
+
+test "a game in an old tab doesn't overwrite a larger band" {
+  tab = start_game()
+  tab.store(:local, "kudzu-band", "\"{full_band}\"")
+  _ = tap_along(tab, mirror, [0; 16])
+  expect heading(tab) == "Swallowed!"
+  expect tab.stored(:local, "kudzu-band") == "\"{full_band}\""
+}
+
+test "pressing things at random breaks nothing" {
+  set_time_limit(120s)
+  tab = open_saved_game(each(0, 3, 8))
+  tab.run_random_steps(40)
+  expect tab.count(css(".scene")) == 1
+}
+
+test "the game and the whole band fit a phone, either way up" {
+  set_time_limit(120s)
+  tab = open_saved_game(7)
+  tab.click("Start creeping")
+  for (width, height) in [(360, 640), (844, 360)] {
+    tab.resize(width, height)
+    expect not tab.overflows_horizontally(css("html"))
+    expect tab.bounding_box(css("main")).height == F64(height)
+  }
+}

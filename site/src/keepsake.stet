@@ -21,7 +21,12 @@ fn full_band(code: Str) -> Band? {
   if band.size == rattle_count { band } else { none }
 }
 
-pub fn save(band: Band) { @saved_band.set(band_code.encode(band)) }
+// A game that was left open in another tab mustn't replace a larger band.
+pub fn save(band: Band) {
+  if band.size >= @own_band.size { @saved_band.set(band_code.encode(band)) }
+}
+
+pub fn erase_band() { @saved_band.set("") }
 
 pub fn save_lag(measured: Lag) { @saved_lag.set(measured) }
 

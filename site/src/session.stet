@@ -47,6 +47,7 @@ pub fn play() {
   if not wake_speaker() { return }
   @position.resume(@game, Speaker.read_clock())
   @now = @position.cued_until - 1
+  @recent_taps = []
   @mode = :playing
 }
 
@@ -55,7 +56,7 @@ pub fn pause() {
 }
 
 pub fn start_over() {
-  keepsake.save([])
+  keepsake.erase_band()
   begin_with([])
 }
 
@@ -69,7 +70,6 @@ fn begin_with(band: Band) {
   pause()
   @game = Game(band, 0)
   @position = Playhead()
-  @recent_taps = []
   @spotlight = none
   @is_warming_up = true
   @mode = :waiting
@@ -142,7 +142,9 @@ task blow {
 task mime {
   run while @mode == :waiting
 
-  loop { @now = (await Window.next_frame()).to_int_clamped() % phrase_ms }
+  loop {
+    @now = (await Window.next_frame()).to_int_clamped() % phrase_ms
+  }
 }
 
 // A hidden tab gets no frames, so the song couldn't go on.

@@ -7,9 +7,6 @@ import ./tendril { window_ms }
 // Sounds are handed over this far ahead, so that a slow frame can't make one late.
 const lookahead_ms = 400
 
-// A speaker that has just been woken gets this long before its first note.
-const warm_up_ms = 250
-
 // One look at the speaker's clock. It has made its sound up to `written`, but that takes a while to
 // come out, and at the page's time `stamp` only `heard` had reached the ear.
 pub data Reading { written: Int, heard: Int, stamp: Int }
@@ -39,7 +36,8 @@ pub fn Playhead.resume(edit self, game: Game, reading: Reading) {
     @judged_from = tendril.due - window_ms
   }
 
-  @origin = reading.written + warm_up_ms - @cued_until
+  // Whatever was handed over before a brief pause gets to finish first.
+  @origin = reading.written + lookahead_ms - @cued_until
 }
 
 // The next stretch of the song to hand to the speaker.

@@ -20,7 +20,7 @@ test "however often it's paused, the song resumes a phrase before the note that'
   _ = playhead.advance(reading_at(3300))
   for written in [50_000, 70_000] {
     playhead.resume(game, reading_at(written))
-    expect playhead.advance(reading_at(written)) == (1280, 1430)
+    expect playhead.advance(reading_at(written + 150)) == (1280, 1430)
     expect playhead.judged_from == 3720
   }
 }
