@@ -98,14 +98,14 @@ test "a browser with no sound is told so" {
 test "the picture follows the tendril, and gives nothing away while it's tight" {
   tab = start_game()
   (coil, noise) = (css(".coil.edge"), css(".rattle-mirror .noise"))
-  expect tab.attribute(coil, "stroke-dashoffset") == "100" and tab.count(css(".leaf")) == 0
+  expect tab.attribute(coil, "stroke-dashoffset") == "100" and tab.count(css(".shaded .leaf")) == 0
   _ = tap_along(tab, mirror, [0; 3])
   listen_for(200ms)
   expect tab.attribute(coil, "stroke-dashoffset") == "75" and tab.attribute(noise, "opacity") != "0"
   _ = tap_along(tab, mirror, [0; 9])
   listen_for(200ms)
   expect tab.attribute(coil, "stroke-dashoffset") == "0" and tab.attribute(noise, "opacity") == "0"
-  sprouts = tab.count(css(".leaf"))
+  sprouts = tab.count(css(".shaded .leaf"))
   _ = tap_along(tab, mirror, [0; 4])
   expect tab.count(noise) == 0 and tab.count(css(".patch-mirror .leaf")) > sprouts > 0
   expect tab.count(css(".patch-stop_arm .leaf")) == 0
@@ -137,7 +137,7 @@ test "starting over asks first, and then the first rattle can be won again" {
   expect heading(tab) == "The band is warming up"
   tab.click("Start over")
   tab.click("Clear the bus")
-  expect tab.stored(:local, "kudzu-band") == `""` and tab.count(css(".leaf")) == 0
+  expect tab.stored(:local, "kudzu-band") == `""` and tab.count(css(".shaded .leaf")) == 0
   tab.press("space")
   listen_to(mirror, 4)
   _ = tap_along(tab, mirror, [0; 16])

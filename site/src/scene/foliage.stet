@@ -8,7 +8,7 @@ import ./scatter { scatter }
 data Clump { x: Int, y: Int, width: Int, height: Int }
 
 // A leaf sprouts once the grip on its rattle is above `sprouts_at`.
-data Leaf { x: Int, y: Int, turn: Int, size: F64, shade: Int, sprouts_at: Int }
+pub data Leaf { x: Int, y: Int, turn: Int, size: F64, shade: Int, sprouts_at: Int }
 
 // Each leaf has this many square units of a clump to itself.
 const room_per_leaf = 680
@@ -25,10 +25,11 @@ pub view Patch(rattle: Rattle, grip: Int, is_swallowed: Bool) {
 }
 
 // Kudzu's leaves come in threes.
-const leaflets = "M0 0C-16 8-12 24 0 33C12 24 16 8 0 0C-6-15-22-11-31 2C-20 13-6 13 0 0C6-15 22-11 31 2C20 13 6 13 0 0V22M-21 1L0 0L21 1"
+const leaflets = "M0 0C-16 8-12 24 0 33C12 24 16 8 0 0C-6-15-22-11-31 2C-20 13-6 13 0 0"
+  + "C6-15 22-11 31 2C20 13 6 13 0 0V22M-21 1L0 0L21 1"
 
 // The higher leaves wait their turn, so that a swallow sweeps up from the ground.
-view Sprig(leaf: Leaf) {
+pub view Sprig(leaf: Leaf) {
   <g transform="translate({leaf.x} {leaf.y}) rotate({leaf.turn}) scale({leaf.size})">
     <path
       class="leaf"
