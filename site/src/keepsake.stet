@@ -13,10 +13,10 @@ live saved_lag = storage.slot<Int>("kudzu-lag", 0)
 
 pub live lag_ms: Lag = Lag.of(@saved_lag.value) else 0
 pub live own_band: Band = band_code.decode(@saved_band.value) else []
-pub live linked_band = full_band(router.query("band") else "")
+pub live linked_band = decode_whole_band(router.query("band") else "")
 pub live has_broken_link = router.query("band") is not none and @linked_band is none
 
-fn full_band(code: Str) -> Band? {
+fn decode_whole_band(code: Str) -> Band? {
   band = try band_code.decode(code)
   if band.size == rattle_count { band } else { none }
 }

@@ -11,6 +11,8 @@ import ./sound/speaker { Speaker }
 // taps by the wrong clock would fail every test.
 pub const latency_ms = 180
 
+pub const mirror = Voice.rattle(:mirror)
+
 // A whole band, as it's saved and linked.
 pub const full_band = "-20.650.1300.1950_600.930.1900_320.960.1600.2240_10.500.1000.1900.2300"
   + "_-60.480.990.1650.2000_300.850.1290.1700.2100_30.500.700.1100.1400.1800"
@@ -109,7 +111,7 @@ pub fn open_saved_game(won: Int) -> BrowserTab {
 pub fn start_game() -> BrowserTab {
   tab = open_game()
   tab.click("Start creeping")
-  listen_to(:rattle(:mirror), 4)
+  listen_to(mirror, 4)
   tab
 }
 

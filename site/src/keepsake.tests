@@ -1,0 +1,67 @@
+import test_tabs { css }
+import ./listener {
+  FakeSpeaker, full_band, heading, listen_for, listen_to, mirror, open_game, open_saved_game,
+  start_game, tap_along, times_of, wait_for_heading,
+}
+import ./sound/speaker { Speaker }
+
+with test_tabs, Speaker = FakeSpeaker {}
+
+test "a reload keeps the creatures and their timing" {
+  tab = start_game()
+  _ = tap_along(tab, mirror, [0; 12])
+  _ = tap_along(tab, mirror, [0, 10, 30, -40])
+  expect tab.stored(:local, "kudzu-band") == `"0.650.1310.1880"`
+  tab.reload()
+  expect tab.is_visible("You've swallowed 1 of the bus's 8 rattles.")
+  tab.press("space")
+  expect heading(tab) == "The band is warming up"
+  wait_for_heading(tab, "Tap along with the creaking stop arm")
+  croaks = times_of(:creature(:bullfrog))
+  expect croaks[..5].map(at => at - croaks[0]) == [0, 650, 1310, 1880, 2560]
+}
+
+test "starting over asks first, and then the first rattle can be won again" {
+  tab = open_saved_game(3)
+  tab.click("Start creeping")
+  listen_for(3s)
+  tab.click("Start over")
+  tab.click("Cancel")
+  expect heading(tab) == "Paused" and tab.count(css(".rattle-mirror")) == 0
+  tab.press("space")
+  expect heading(tab) == "The band is warming up"
+  tab.click("Start over")
+  tab.click("Clear the bus")
+  expect tab.stored(:local, "kudzu-band") == `""` and tab.count(css(".shaded .leaf")) == 0
+  tab.press("space")
+  listen_to(mirror, 4)
+  _ = tap_along(tab, mirror, [0; 16])
+  expect heading(tab) == "Swallowed!"
+}
+
+test "a friend's link plays their band, and leaves your own alone" {
+  tab = open_saved_game(2)
+  tab.visit("/?band={full_band}")
+  expect heading(tab) == "Someone has grown you a band" and not tab.is_visible("Start over")
+  tab.click("Strike up the band")
+  listen_for(3s)
+  peeps = times_of(:creature(:spring_peeper))
+  expect peeps[..4].map(at => at - peeps[0]) == [0, 350, 470, 760]
+  tab.click("Grow your own")
+  expect tab.is_visible("You've swallowed 2 of the bus's 8 rattles.")
+  tab.reload()
+  expect heading(tab) == "Welcome back" and tab.is_visible("Start over")
+}
+
+test "a link that's been cut short says so" {
+  tab = open_game(address: "/?band={full_band.first_bytes(each(17, 40))}")
+  expect heading(tab) == "That link has lost its band, but here's your own bus."
+}
+
+test "a game in an old tab doesn't overwrite a larger band" {
+  tab = start_game()
+  tab.store(:local, "kudzu-band", "\"{full_band}\"")
+  _ = tap_along(tab, mirror, [0; 16])
+  expect heading(tab) == "Swallowed!"
+  expect tab.stored(:local, "kudzu-band") == "\"{full_band}\""
+}

@@ -1,0 +1,46 @@
+import test_tabs { css }
+import ../listener {
+  FakeSpeaker, last_mix, listen_for, mirror, open_saved_game, start_game, tap_along, times_of,
+  wait_for_heading,
+}
+import ../sound/speaker { Speaker }
+
+with test_tabs, Speaker = FakeSpeaker {}
+
+test "the strip puts each tap where it fell, and hides the notes that are to be remembered" {
+  tab = start_game()
+  expect tab.count(css(".ring")) == 4 and tab.count(css(`.ring[cx="190"]`)) == 1
+  _ = tap_along(tab, mirror, [40, -80, 200])
+  expect tab.count(css(`.hit[transform="translate(40)"], .hit[transform="translate(170)"]`)) == 2
+  expect tab.attribute(css(".miss"), "transform") == "translate(400)"
+
+  // The late tap cost one turn for the note that went by, and one for itself.
+  expect tab.count(css(".turn")) == 12 and tab.count(css(".turn.done")) == 0
+  _ = tap_along(tab, mirror, [0; 5])
+  expect tab.count(css(".turn.done")) == 5
+  _ = tap_along(tab, mirror, [0; 10])
+  expect tab.count(css(".ring")) == 0 and tab.count(css(".berry.done")) == 3
+  expect tab.attribute(css(".tightness"), "aria-valuenow") == "15"
+}
+
+test "the line-up says how early or late each creature's taps were" {
+  tab = open_saved_game(3)
+  expect tab.texts(css(".roster b")) == ["Bullfrog", "Katydid", "Field cricket"]
+  expect tab.texts(css(".roster small"))
+    == ["bass, 10 ms late", "washboard, 30 ms early", "hi-hat, dead on"]
+  expect tab.count(css(".roster .absent")) == 5
+}
+
+test "at the party a singer can be given a solo, and Space doesn't take it back" {
+  tab = open_saved_game(8)
+  tab.click("Strike up the band")
+  wait_for_heading(tab, "The bus is yours")
+  tab.click("Give the katydid a solo")
+  tab.press("space")
+  expect last_mix().creatures.map(level => level.volume) == [15, 100, 15, 15, 15, 15, 15, 15]
+  expect tab.count(css(".hit")) == 3 and tab.count(css(`.hit[transform="translate(180)"]`)) == 1
+  tab.press_in("Give the katydid a solo", "space")
+  listen_for(200ms)
+  expect last_mix().creatures.all(level => level.volume == 75)
+  expect times_of(:effect(:rustle)).size == 1
+}

@@ -1,0 +1,40 @@
+import test_tabs { css }
+import ./listener {
+  FakeSpeaker, heading, listen_to, mirror, open_game, start_game, tap_along, times_of,
+}
+import ./sound/speaker { Speaker }
+
+with test_tabs, Speaker = FakeSpeaker {}
+
+test "after a sound check, headphones that are 250 ms late play dead on" {
+  tab = open_game()
+  tab.click("Sound check")
+  _ = tap_along(tab, :effect(:knock), [250; 7])
+  expect tab.is_visible("7 of 8 taps")
+  _ = tap_along(tab, :effect(:knock), [250])
+  tab.press("space")
+  expect tab.is_visible("Done. The game allows for your taps landing 250 ms late.")
+  expect times_of(mirror).is_empty()
+  tab.reload()
+  tab.press("space")
+  listen_to(mirror, 4)
+  _ = tap_along(tab, mirror, [250; 16])
+  expect tab.texts(css(".roster small")) == ["bass, dead on"]
+  tab.click("Sound check")
+  tab.click("Reset")
+  expect tab.is_visible("Your taps aren't being adjusted.")
+}
+
+test "a sound check that's abandoned changes nothing, and the game carries on" {
+  tab = start_game()
+  _ = tap_along(tab, mirror, [0; 3])
+  tab.click("Sound check")
+  _ = tap_along(tab, :effect(:knock), [250; 4])
+  tab.click("Close")
+  knocks = times_of(:effect(:knock))
+  expect heading(tab) == "Paused" and tab.stored(:local, "kudzu-lag") is none
+  tab.press("space")
+  listen_to(mirror, 4)
+  _ = tap_along(tab, mirror, [0])
+  expect tab.count(css(".turn.done")) == 4 and times_of(:effect(:knock)) == knocks
+}
