@@ -4,6 +4,7 @@ import ./listener {
   start_game, tap_along, times_of, volume_of, wait_for_heading,
 }
 import ./sound/speaker { Speaker }
+import ./rules/playhead { Reading }
 import ./rules/score { Voice }
 
 with test_tabs, Speaker = FakeSpeaker {}
@@ -101,11 +102,12 @@ test "the last seat brings one toot, even with a pause, and then a link to the b
   _ = tap_along(tab, :rattle(:spring), [5; 28])
   expect times_of(:effect(:horn)).is_empty() and not tab.is_visible("Copy a link to your band")
   wait_for_heading(tab, "…toot")
+  expect tab.count(css(".toot")) == 1
   tab.press("escape")
   tab.press("space")
   wait_for_heading(tab, "The bus is yours")
   listen_for(6s)
-  expect times_of(:effect(:horn)).size == 1
+  expect times_of(:effect(:horn)).size == 1 and tab.count(css(".toot")) == 0
   tab.click("Copy a link to your band")
   link = tab.copied() else ""
   expect link.ends_with("/?band={full_band.cut_last('_').0}_5.325.485.805.1445.1765.2245")
@@ -140,4 +142,15 @@ test "the game and the whole band fit a phone, either way up" {
     expect not tab.overflows_horizontally(css("html"))
     expect tab.bounding_box(css("main")).height == F64(height)
   }
+}
+
+test "a tap that was in time still counts if it's slow to reach the page" {
+  tab = start_game()
+  listen_to(mirror, 1)
+  tab.set_frame_rate(60)
+  listen_for(210ms)
+  reading = Speaker.read_clock()
+  Speaker.read_clock.answer_next(Reading { ..reading, heard: reading.heard - 95 })
+  tab.press("space")
+  expect tab.count(css(".turn.done")) == 1
 }

@@ -1,12 +1,12 @@
 // The game as it's being played. This joins the rules to the speaker and to the passing frames.
 import ./keepsake
+import ./rules/cast { Rattle }
 import ./rules/game { Band, Game, Outcome }
 import ./rules/mix { Mix, mix_at }
 import ./rules/playhead { Playhead, Reading }
 import ./rules/rhythm { phrase_ms }
 import ./rules/score { Cue, answer_to, cues_between }
 import ./sound/speaker { Speaker }
-import ./rules/cast { Rattle }
 
 // A key press can reach the page after a later frame has, so frames wait this long to count a miss.
 const input_grace_ms = 100
@@ -45,8 +45,9 @@ pub fn wake_speaker() -> Bool {
 
 pub fn play() {
   if not wake_speaker() { return }
-  @position.resume(@game, Speaker.read_clock())
-  @now = @position.cued_until - 1
+  reading = Speaker.read_clock()
+  @position.resume(@game, reading)
+  @now = song_time(reading, F64(reading.stamp))
   @recent_taps = []
   @mode = :playing
 }
@@ -67,8 +68,8 @@ pub fn go_home() {
 }
 
 fn begin_with(band: Band) {
-  pause()
   @game = Game(band, 0)
+  @now = 0
   @position = Playhead()
   @spotlight = none
   @is_warming_up = true

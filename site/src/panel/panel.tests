@@ -21,6 +21,10 @@ test "the strip puts each tap where it fell, and hides the notes that are to be 
   _ = tap_along(tab, mirror, [0; 10])
   expect tab.count(css(".ring")) == 0 and tab.count(css(".berry.done")) == 3
   expect tab.attribute(css(".tightness"), "aria-valuenow") == "15"
+
+  // In the solo it shows the phrase that was kept.
+  _ = tap_along(tab, mirror, [60])
+  expect tab.count(css(".hit")) == 4 and tab.count(css(`.hit[transform="translate(365)"]`)) == 1
 }
 
 test "the line-up says how early or late each creature's taps were" {
@@ -43,4 +47,11 @@ test "at the party a singer can be given a solo, and Space doesn't take it back"
   listen_for(200ms)
   expect last_mix().creatures.all(level => level.volume == 75)
   expect times_of(:effect(:rustle)).size == 1
+
+  // A solo doesn't outlast its band.
+  for button in ["Give the katydid a solo", "Start over", "Clear the bus", "Start creeping"] {
+    tab.click(button)
+  }
+
+  expect tab.count(css(".ring")) == 4 and tab.count(css(".hit")) == 0
 }

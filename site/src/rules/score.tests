@@ -1,4 +1,4 @@
-import ./players { game_after }
+import ./players { game_after, hit }
 
 fn times_of(voice: Voice, cues: [Cue]) -> List<Int> {
   cues.filter(cue => cue.voice == voice).map(cue => cue.at).sorted()
@@ -24,4 +24,14 @@ test "the horn toots once, and only when the last seat is won" {
   var cues = List<Cue>()
   for from in 0..400_000 by 1280 { cues.append(cues_between(game, from, from + 1280)) }
   expect times_of(:effect(:horn), cues).size == toots
+}
+
+test "the tendril twangs higher as it tightens" {
+  var game = Game([], 0), pitches = List<Int>()
+  for _ in 0..6 {
+    outcome = hit(edit game)
+    pitches.push(answer_to(outcome, game).1)
+  }
+
+  expect pitches == [-12, -10, -8, -8, -5, -3]
 }
