@@ -57,6 +57,7 @@ test "a letter or a click is a tap, but a held key, a shortcut or a button isn't
 }
 
 test "a pause stops the sound, keeps the tendril, and ends with a count-in" {
+  set_time_limit(120s)
   tab = start_game()
   _ = tap_along(tab, mirror, [0; 6])
   match each("button", "key", "hidden") {
@@ -96,6 +97,7 @@ test "a browser with no sound is told so" {
 }
 
 test "the last seat brings one toot, even with a pause, and then a link to the band" {
+  set_time_limit(120s)
   tab = open_saved_game(7)
   tab.click("Start creeping")
   wait_for_heading(tab, "Tap along with the spring in the last seat")

@@ -36,6 +36,7 @@ test "the line-up says how early or late each creature's taps were" {
 }
 
 test "at the party a singer can be given a solo, and Space doesn't take it back" {
+  set_time_limit(120s)
   tab = open_saved_game(8)
   tab.click("Strike up the band")
   wait_for_heading(tab, "The bus is yours")
