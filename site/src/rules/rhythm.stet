@@ -26,6 +26,15 @@ pub spec fn Rhythm.sounds_at(self, time: Int) -> Bool {
   any onset in @onsets { (time - onset).floor_mod(phrase_ms) == 0 }
 }
 
+// How many notes sound from `from` up to, but not including, `to`.
+pub spec fn Rhythm.note_count(self, from: Int, to: Int) -> Int {
+  range_list(from, to).count(time => @sounds_at(time))
+}
+
+pub spec fn Rhythm.is_first_note(self, note: Int, from: Int) -> Bool {
+  from <= note and @sounds_at(note) and every time in from..note { not @sounds_at(time) }
+}
+
 pub fn phrase_start(time: Int) -> Int { time - time.floor_mod(phrase_ms) }
 
 fn next_repeat(onset: Int, from: Int) -> Int { from + (onset - from).floor_mod(phrase_ms) }

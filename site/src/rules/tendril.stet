@@ -56,14 +56,19 @@ pub fn Tendril.tap(edit self, at: Int) -> Bool {
   true
 }
 
+// The turns that are left by `now`, if each note that has gone by unplayed takes one.
+pub spec fn Tendril.turns_left(self, now: Int) -> Int {
+  max(@turns - @rhythm.note_count(@due, now - 120), 0)
+}
+
 // Counts a miss for each note that it's now too late to hit.
 pub fn Tendril.pass_time(edit self, now: Int) {
   claim @rhythm == old @rhythm and now <= @due + window_ms
-  claim if now <= old @due + window_ms {
-    identical(self, old self)
-  } else {
-    @turns <= max(old @turns - 1, 0) and @held.is_empty()
-  }
+  claim if now <= old @due + 120 { identical(self, old self) } else { @held.is_empty() }
+
+  // Each note that goes by costs just one turn, and no note that can still be hit is skipped.
+  claim @turns == (old self).turns_left(now)
+  claim @rhythm.is_first_note(@due, max(old @due, now - 120))
 
   while @due + window_ms < now {
     @loosen()
