@@ -29,7 +29,12 @@ pub fn Game.new(take band: Band, now: Int) -> Game {
   claim result.band == band
 
   // A new creature gets to sing its whole phrase at least twice.
-  claim band.is_empty() or result.solo_ends >= now + 2 * phrase_ms
+  claim band.is_empty() or now + 2 * phrase_ms <= result.solo_ends <= now + 3 * phrase_ms
+
+  // The next tendril starts slack, and owes no note until the solo is over.
+  claim if result.tendril is some(tendril) {
+    tendril.turns == 0 and tendril.rhythm.is_first_note(tendril.due, result.solo_ends)
+  }
 
   solo_ends = if band.is_empty() { now } else { phrase_start(now) + 3 * phrase_ms }
   rattle = Rattle.all.get(band.size) else return Game { band, tendril: none, solo_ends }
@@ -58,6 +63,14 @@ pub fn Game.grip(self, rattle: Rattle) -> Int {
 
 pub fn Game.pass_time(edit self, now: Int) {
   claim @band == old @band and @solo_ends == old @solo_ends
+
+  // Each note that has gone by costs a turn and the phrase that was being held. Nothing else does.
+  claim if old @tendril is some(before) {
+    @tendril is some(after)
+      and after.turns == before.turns_left(now)
+      and after.held == before.still_held(now)
+      and before.is_next_to_hit(after.due, now)
+  }
 
   if edit @tendril is some(tendril) { tendril.pass_time(now) }
 }
@@ -89,6 +102,52 @@ pub fn Game.tap(edit self, at: Int) -> Outcome {
   }
 
   claim (result == :unjudged) == (old @tendril is none or at < old @solo_ends - 120)
+  claim if result == :unjudged { identical(self, old self) }
+
+  // Once the notes that went by are paid for, a stray tap unwinds one turn and uses up no note.
+  claim if result == :missed {
+    old @tendril is some(before)
+      and @tendril is some(after)
+      and after.turns == max(before.turns_left(at) - 1, 0)
+      and after.held.is_empty()
+      and before.is_next_to_hit(after.due, at)
+  }
+
+  // A hit winds one turn.
+  claim if result is :wound | :tightened {
+    old @tendril is some(before)
+      and @tendril is some(after)
+      and after.turns == before.turns_left(at) + 1
+      and after.held.is_empty()
+      and after.is_tight() == (result == :tightened)
+  }
+
+  // If the tendril was tight already, the hit is held instead.
+  claim if result == :held {
+    old @tendril is some(before)
+      and @tendril is some(after)
+      and before.turns_left(at) == before.most_turns()
+      and after.held == before.held + [at]
+  }
+
+  // A hit uses up the earliest note that it could have been meant for, and no other.
+  claim if result is :wound | :tightened | :held {
+    old @tendril is some(before)
+      and @tendril is some(after)
+      and any note in (at - 120)..=(at + 120) {
+        before.is_next_to_hit(note, at) and before.rhythm.is_first_note(after.due, note + 1)
+      }
+  }
+
+  // No note goes by just before a swallow, and no turn is carried over to the next rattle.
+  claim if result == :swallowed {
+    old @tendril is some(before)
+      and (at - before.due).abs() <= 120
+      and @solo_ends >= at + 2 * phrase_ms
+      and if @tendril is some(next) {
+        next.turns == 0 and next.rhythm.is_first_note(next.due, @solo_ends)
+      }
+  }
 
   if at < @solo_ends - window_ms { return :unjudged }
   var tendril = copy @tendril else return :unjudged

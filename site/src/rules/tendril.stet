@@ -61,6 +61,15 @@ pub spec fn Tendril.turns_left(self, now: Int) -> Int {
   max(@turns - @rhythm.note_count(@due, now - 120), 0)
 }
 
+pub spec fn Tendril.still_held(self, now: Int) -> [Int] {
+  if now <= @due + 120 { @held } else { [] }
+}
+
+// Whether this is the first note that's still to be played, and that it's not too late to hit.
+pub spec fn Tendril.is_next_to_hit(self, note: Int, now: Int) -> Bool {
+  @rhythm.is_first_note(note, max(@due, now - 120))
+}
+
 // Counts a miss for each note that it's now too late to hit.
 pub fn Tendril.pass_time(edit self, now: Int) {
   claim @rhythm == old @rhythm and now <= @due + window_ms
@@ -68,7 +77,7 @@ pub fn Tendril.pass_time(edit self, now: Int) {
 
   // Each note that goes by costs just one turn, and no note that can still be hit is skipped.
   claim @turns == (old self).turns_left(now)
-  claim @rhythm.is_first_note(@due, max(old @due, now - 120))
+  claim (old self).is_next_to_hit(@due, now)
 
   while @due + window_ms < now {
     @loosen()
