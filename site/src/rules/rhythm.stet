@@ -35,6 +35,50 @@ pub spec fn Rhythm.is_first_note(self, note: Int, from: Int) -> Bool {
   from <= note and @sounds_at(note) and every time in from..note { not @sounds_at(time) }
 }
 
+// The onsets are in order, and all within one phrase. A creature's song needn't be like that.
+pub spec fn Rhythm.is_tidy(self) -> Bool {
+  every later in 0..@onsets.size {
+    0 <= @onsets[later] < phrase_ms
+      and every earlier in 0..later { @onsets[earlier] < @onsets[later] }
+  }
+}
+
+// Which of a tidy rhythm's onsets a note is.
+pub spec fn Rhythm.place_of(self, note: Int) -> Int {
+  @onsets.find(note.floor_mod(phrase_ms)) else 0
+}
+
+// The time of the note that's `count` notes before this one, going back a phrase at most.
+pub spec fn Rhythm.note_before(self, note: Int, count: Int) -> Int {
+  require 0 <= count <= @onsets.size
+
+  (start, place) = (note - note.floor_mod(phrase_ms), @place_of(note) - count)
+  if place >= 0 {
+    start + @onsets[place]
+  } else {
+    start - phrase_ms + @onsets[place + @onsets.size]
+  }
+}
+
+// Counting back from the next note goes through this one, and then through those before it.
+pub proof fn notes_follow_in_order(rhythm: Rhythm, note: Int, next: Int) {
+  require rhythm.is_tidy() and rhythm.sounds_at(note) and rhythm.is_first_note(next, note + 1)
+  claim rhythm.note_before(next, 1) == note
+  claim every count in 1..rhythm.onsets.size {
+    rhythm.note_before(next, count + 1) == rhythm.note_before(note, count)
+  }
+
+  (onsets, start, place) = (rhythm.onsets, note - note.floor_mod(phrase_ms), rhythm.place_of(note))
+  prove note == start + onsets[place]
+  if place + 1 < onsets.size {
+    prove rhythm.sounds_at(start + onsets[place + 1])
+    prove next == start + onsets[place + 1]
+  } else {
+    prove rhythm.sounds_at(start + phrase_ms + onsets[0])
+    prove next == start + phrase_ms + onsets[0]
+  }
+}
+
 pub fn phrase_start(time: Int) -> Int { time - time.floor_mod(phrase_ms) }
 
 fn next_repeat(onset: Int, from: Int) -> Int { from + (onset - from).floor_mod(phrase_ms) }

@@ -1,5 +1,5 @@
 // The tendril that's winding round one rattle. It judges each tap against that rattle's rhythm.
-import ./rhythm { Rhythm }
+import ./rhythm { Rhythm, notes_follow_in_order }
 
 // A tap hits a note if it's no further from it than this.
 pub const window_ms = 120
@@ -15,12 +15,18 @@ pub type Tendril {
   // The times of the hits since the tendril became tight, which were played from memory.
   pub readonly held: List<Int>,
 }
-  claim @rhythm.sounds_at(@due)
+  claim @rhythm.is_tidy() and @rhythm.sounds_at(@due)
   claim 0 <= @turns <= phrases_to_tighten * @rhythm.onsets.size
   claim @held.size <= @rhythm.onsets.size
   claim @held.is_empty() or @turns == phrases_to_tighten * @rhythm.onsets.size
+  // The held taps are hits on the notes that lead up to the one that's due, each once and in order.
+  claim every index in 0..@held.size {
+    (@held[index] - @rhythm.note_before(@due, @held.size - index)).abs() <= 120
+  }
 
 pub fn Tendril.new(rhythm: Rhythm, from: Int) -> Tendril {
+  proved require rhythm.is_tidy()
+
   Tendril { rhythm, due: rhythm.next_note(from), turns: 0, held: [] }
 }
 
@@ -53,6 +59,7 @@ pub fn Tendril.tap(edit self, at: Int) -> Bool {
 
   if @is_tight() { @held.push(at) } else { @turns += 1 }
   @due = @rhythm.next_note(@due + 1)
+  proof notes_follow_in_order(@rhythm, old @due, @due)
   true
 }
 
@@ -80,8 +87,15 @@ pub fn Tendril.pass_time(edit self, now: Int) {
   claim (old self).is_next_to_hit(@due, now)
 
   while @due + window_ms < now {
+    invariant @rhythm == old @rhythm and old @due <= @due
+    invariant @turns == max(old @turns - @rhythm.note_count(old @due, @due), 0)
+    invariant every time in max(old @due, now - 120)..@due { not @rhythm.sounds_at(time) }
+
+    spec missed = @due
     @loosen()
     @due = @rhythm.next_note(@due + 1)
+    prove @rhythm.note_count(missed + 1, @due) == 0
+    prove @rhythm.note_count(old @due, @due) == @rhythm.note_count(old @due, missed) + 1
   }
 }
 
