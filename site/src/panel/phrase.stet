@@ -1,8 +1,8 @@
 // One phrase drawn from left to right, with a ring for each of a rattle's notes and a mark for each
 // tap.
 import ../rules/cast { Rattle }
-import ../rules/game { onset_of }
 import ../rules/rhythm { Rhythm, beat_ms, phrase_ms }
+import ../rules/takes { onset_of }
 import ../rules/tendril { Tendril, window_ms }
 import ../session
 

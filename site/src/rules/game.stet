@@ -1,10 +1,13 @@
 // The whole game: the creatures that have been won, and the tendril on the next rattle.
 import ./cast { Rattle, rattle_count }
 import ./rhythm { Rhythm, beat_ms, phrase_ms, phrase_start }
+import ./takes { is_take_of, repeats_taps, take_from }
 import ./tendril { Tendril, window_ms }
 
 // What each creature sings, in the order of the rattles that they replaced.
-pub type Band = List<Rhythm> where it.size <= rattle_count
+pub type Band = List<Rhythm>
+  where it.size <= rattle_count
+    and every index in 0..it.size { is_take_of(it[index], Rattle.all[index].rhythm()) }
 
 pub type Outcome = unjudged | missed | wound | tightened | held | swallowed
 
@@ -154,7 +157,7 @@ pub fn Game.tap(edit self, at: Int) -> Outcome {
   tendril.pass_time(at)
   is_hit = tendril.tap(at)
   if tendril.has_held_a_phrase() {
-    self = Game(@band + [rhythm_of(tendril.held)], at)
+    self = Game(@band + [take_from(tendril)], at)
     return :swallowed
   }
 
@@ -164,18 +167,6 @@ pub fn Game.tap(edit self, at: Int) -> Outcome {
 
 fn kind_of_hit(tendril: Tendril) -> Outcome {
   if not tendril.is_tight() { :wound } else if tendril.held.is_empty() { :tightened } else { :held }
-}
-
-fn rhythm_of(taps: [Int]) -> Rhythm { Rhythm { onsets: taps.map(onset_of).sorted() } }
-
-// A tap that's early for the downbeat gets a negative onset, so that it's still the first note.
-pub fn onset_of(time: Int) -> Int { time - phrase_start(time + window_ms) }
-
-// The song sounds a whole number of phrases from each tap, and at no other time.
-spec fn repeats_taps(song: Rhythm, taps: [Int]) -> Bool {
-  every time: Int {
-    song.sounds_at(time) == (any tap in taps { (time - tap).floor_mod(phrase_ms) == 0 })
-  }
 }
 
 spec fn is_near_open_note(tendril: Tendril, at: Int) -> Bool {

@@ -1,0 +1,66 @@
+// A take is one phrase of a rattle's rhythm as the player tapped it, which a creature then sings.
+import ./rhythm { Rhythm, phrase_ms, phrase_start }
+import ./tendril { Tendril, window_ms }
+
+// A take has a hit for each of the rhythm's notes, and nothing else.
+pub fn is_take_of(song: Rhythm, rhythm: Rhythm) -> Bool {
+  if song.onsets.size != rhythm.onsets.size { return false }
+  for index, note in rhythm.onsets {
+    if not (note - window_ms <= song.onsets[index] <= note + window_ms) { return false }
+  }
+
+  true
+}
+
+pub fn take_from(tendril: Tendril) -> Rhythm {
+  proved require tendril.has_held_a_phrase()
+
+  // A late hit on a note at the very end of the phrase would be taken for an early downbeat.
+  proved require every onset in tendril.rhythm.onsets { onset + 2 * window_ms < phrase_ms }
+  claim is_take_of(result, tendril.rhythm)
+  claim repeats_taps(result, tendril.held)
+
+  onsets = tendril.held.map(onset_of)
+  spec notes = tendril.rhythm.onsets
+  spec first = notes.size - tendril.rhythm.place_of(tendril.due)
+  spec by_note = onsets[first..] + onsets[..first]
+  prove every index in 0..notes.size { (by_note[index] - notes[index]).abs() <= 120 }
+  prove is_permutation(onsets, by_note)
+  sorted = onsets.sorted()
+  prove every index in 0..notes.size { (sorted[index] - notes[index]).abs() <= 120 } by {
+    sorting_keeps_hits(by_note, sorted, notes, index)
+  }
+
+  Rhythm { onsets: sorted }
+}
+
+// A tap that's early for the downbeat gets a negative onset, so that it's still the first note.
+pub fn onset_of(time: Int) -> Int { time - phrase_start(time + window_ms) }
+
+// The song sounds a whole number of phrases from each tap, and at no other time.
+pub spec fn repeats_taps(song: Rhythm, taps: [Int]) -> Bool {
+  every time: Int {
+    song.sounds_at(time) == (any tap in taps { (time - tap).floor_mod(phrase_ms) == 0 })
+  }
+}
+
+// Two notes may be so close that their hits swap places, but then each is near the other's note
+// too.
+proof fn sorting_keeps_hits(hits: [Int], sorted: [Int], notes: [Int], index: Int) {
+  require hits.size == notes.size and is_permutation(hits, sorted) and 0 <= index < notes.size
+  require every at in 0..notes.size { (hits[at] - notes[at]).abs() <= 120 }
+  require every at in 0..index { notes[at] <= notes[index] and sorted[at] <= sorted[index] }
+  require every at in index..notes.size {
+    notes[at] >= notes[index] and sorted[at] >= sorted[index]
+  }
+
+  claim (sorted[index] - notes[index]).abs() <= 120
+
+  (earliest, latest) = (notes[index] - 120, notes[index] + 120)
+  prove hits[..index + 1].count(hit => hit <= latest) == index + 1
+  prove sorted.count(hit => hit <= latest) > index
+  prove sorted[index..].count(hit => hit <= latest) > 0
+  prove hits[index..].count(hit => hit >= earliest) == notes.size - index
+  prove sorted.count(hit => hit >= earliest) >= notes.size - index
+  prove sorted[..index + 1].count(hit => hit >= earliest) > 0
+}

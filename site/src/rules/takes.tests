@@ -1,0 +1,19 @@
+// These two notes are a step apart, so their windows overlap.
+const flam = Rhythm.from_grid("xx..............")
+
+test "a take has one hit within 120 ms of each note" {
+  expect is_take_of(Rhythm { onsets: [-120, 280] }, flam)
+  expect not is_take_of(Rhythm { onsets: [-121, 160] }, flam)
+  expect not is_take_of(Rhythm { onsets: [0, 281] }, flam)
+  expect not is_take_of(Rhythm { onsets: [0] }, flam)
+  expect not is_take_of(Rhythm { onsets: [0, 160, 160] }, flam)
+}
+
+test "hits still make a take if the clock stepped back between them" {
+  var tendril = Tendril(flam, 0)
+  for at in [0, 160, 2560, 2720, 5120, 5280, 7680 + 120, 7840 - 120] {
+    if not tendril.has_held_a_phrase() { _ = tendril.tap(at) }
+  }
+
+  expect tendril.has_held_a_phrase() and take_from(tendril).onsets == [40, 120]
+}
