@@ -1,34 +1,86 @@
 // A band as text that suits a link, such as "-12.650.1271.1933_660.948.1920". It's just each
 // creature's onsets.
-import ./cast { Rattle }
 import ./game { Band }
 import ./rhythm { Rhythm }
-import ./tendril { window_ms }
 
-pub fn encode(band: Band) -> Text {
-  band.map(song => song.onsets.map(onset => "{onset}").join(".")).join("_")
+pub fn encode(band: Band) -> Text { band.map(encode_song).join("_") }
+
+fn encode_song(song: Rhythm) -> Text {
+  claim spells(result, song) and not result.is_empty() and not result.has('_')
+
+  numbers = song.onsets.map(onset => "{onset}")
+  proof splitting_undoes_joining(numbers, ".")
+  proof joining_adds_only_separators(numbers, ".", '_')
+  numbers.join(".")
 }
 
-// This is none unless the band could have been won by playing.
+// This is none unless each song has a hit for each note of its rattle.
 pub fn decode(code: Str) -> Band? {
+  claim if code.is_empty() { result is some(band) and band.is_empty() }
+  claim every band: Band {
+    if spells_band(code, band) { result == some(band) }
+  }
+
   var songs = List<Rhythm>()
-  for part in code.split('_') {
+  for index, part in code.split('_').list() {
+    invariant if code.is_empty() { songs.is_empty() }
+    invariant every band: Band {
+      if spells_band(code, band) { songs == band[..index] }
+    }
+
     if part.is_empty() { continue }
-    songs.push(try decode_song(part, try Rattle.all.get(songs.size)))
+    songs.push(try decode_song(part))
   }
 
   Band.of(songs)
 }
 
-fn decode_song(code: Str, rattle: Rattle) -> Rhythm? {
-  (numbers, notes) = (code.split('.').list(), rattle.rhythm().onsets)
-  if numbers.size != notes.size { return none }
-  var onsets = List<Int>()
-  for index, note in notes {
-    onset = try numbers[index].to_int()
-    if not (note - window_ms <= onset <= note + window_ms) { return none }
-    onsets.push(onset)
+fn decode_song(code: Str) -> Rhythm? {
+  claim every song: Rhythm {
+    if spells(code, song) { result == some(song) }
   }
 
+  var onsets = List<Int>()
+  for number in code.split('.').list() { onsets.push(try number.to_int()) }
   Rhythm { onsets }
+}
+
+// No band is lost or changed by being saved, or sent as a link.
+pub proof fn every_band_reads_back(band: Band) {
+  claim decode(encode(band)) == some(band)
+
+  if not band.is_empty() {
+    splitting_undoes_joining(band.map(encode_song), "_")
+    prove spells_band(encode(band), band)
+  }
+}
+
+spec fn spells(code: [u8], song: Rhythm) -> Bool {
+  numbers = code.parts('.')
+  numbers.size == song.onsets.size
+    and every index in 0..numbers.size { parsed_int(numbers[index]) == some(song.onsets[index]) }
+}
+
+spec fn spells_band(code: [u8], band: Band) -> Bool {
+  parts = code.parts('_')
+  parts.size == band.size and every index in 0..parts.size { spells(parts[index], band[index]) }
+}
+
+proof fn splitting_undoes_joining(parts: [Text], separator: Str) {
+  require separator.size == 1 and parts.size > 0
+  require every part in parts { not part.bytes.has(separator[0]) }
+
+  spec split = parts.join(separator).parts(separator[0])
+  claim split.size == parts.size and every index in 0..parts.size { split[index] == parts[index] }
+
+  if parts.size > 1 { splitting_undoes_joining(parts[..parts.size - 1], separator) }
+}
+
+proof fn joining_adds_only_separators(parts: [Text], separator: Str, other: u8) {
+  require not separator.bytes.has(other) and every part in parts { not part.bytes.has(other) }
+  claim not parts.join(separator).has(other)
+
+  if parts.size > 1 {
+    joining_adds_only_separators(parts[..parts.size - 1], separator, other)
+  }
 }
