@@ -1,6 +1,7 @@
 // What outlasts the page: the player's band and lag in the browser's storage, and a friend's band
 // in a link.
 import browser
+import json
 import router
 import storage
 import ./rules/band_code
@@ -8,13 +9,20 @@ import ./rules/cast { rattle_count }
 import ./rules/game { Band }
 import ./rules/lag { Lag }
 
-live saved_band = storage.slot<Text>("kudzu-band", "")
+live saved_band = storage.slot<Text>("kudzu-band", "", from_text: readable_code)
 live saved_lag = storage.slot<Int>("kudzu-lag", 0)
 
 pub live lag_ms: Lag = Lag.of(@saved_lag.value) else 0
 pub live own_band: Band = band_code.decode(@saved_band.value) else []
 pub live linked_band = decode_whole_band(router.query("band") else "")
 pub live has_broken_link = router.query("band") is not none and @linked_band is none
+pub live has_unreadable_band = @saved_band.is_unreadable
+
+// The slot sets aside any text that this refuses, before it saves over it.
+fn readable_code(stored: Str) -> Text? {
+  code = try json.try_decode<Text>(stored)
+  if band_code.decode(code) is none { none } else { code }
+}
 
 fn decode_whole_band(code: Str) -> Band? {
   band = try band_code.decode(code)

@@ -65,3 +65,18 @@ test "a game in an old tab doesn't overwrite a larger band" {
   expect heading(tab) == "Swallowed!"
   expect tab.stored(:local, "kudzu-band") == "\"{full_band}\""
 }
+
+test "a saved band that can't be read is owned up to, and isn't destroyed by the next one" {
+  damaged = each(`"0.640.1280.1920_640.960"`, `"0.640.1280.19`)
+  tab = open_game()
+  expect heading(tab) == "You are the kudzu. This bus is too loud."
+  tab.store(:local, "kudzu-band", damaged)
+  tab.reload()
+  expect heading(tab) == "Your saved band couldn't be read, so here's a fresh bus."
+  tab.click("Start creeping")
+  listen_to(mirror, 4)
+  _ = tap_along(tab, mirror, [0; 16])
+  expect tab.stored(:local, "kudzu-band.unread") == damaged
+  tab.reload()
+  expect heading(tab) == "Welcome back"
+}

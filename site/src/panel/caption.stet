@@ -28,6 +28,10 @@ fn greeting() -> (Text, Text) {
   }
 
   won = session.game.band.size
+  if won == 0 and keepsake.has_unreadable_band {
+    return ("Your saved band couldn't be read, so here's a fresh bus.", how_to_play)
+  }
+
   if won == 0 {
     return ("You are the kudzu. This bus is too loud.", how_to_play)
   }
