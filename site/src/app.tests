@@ -77,6 +77,18 @@ test "a pause stops the sound, keeps the tendril, and ends with a count-in" {
   expect heading(tab) == "Swallowed!"
 }
 
+test "a phrase that's held across a pause is sung back in one piece" {
+  tab = start_game()
+  _ = tap_along(tab, mirror, [0; 12])
+  _ = tap_along(tab, mirror, [-30, 10])
+  tab.press("escape")
+  listen_for(each(0ms, 4321ms))
+  tab.press("space")
+  listen_to(mirror, 4)
+  _ = tap_along(tab, mirror, [50, -70])
+  expect tab.stored(:local, "kudzu-band") == `"-30.650.1330.1850"`
+}
+
 test "the bullfrog keeps its loop through a minute of fumbling" {
   set_time_limit(120s)
   tab = start_game()

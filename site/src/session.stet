@@ -5,7 +5,7 @@ import ./rules/game { Band, Game, Outcome }
 import ./rules/mix { Mix, mix_at }
 import ./rules/playhead { Playhead, Reading }
 import ./rules/rhythm { phrase_ms }
-import ./rules/score { Cue, answer_to, cues_between }
+import ./rules/score { Cue, answer_to }
 import ./sound/speaker { Speaker }
 
 // A key press can reach the page after a later frame has, so frames wait this long to count a miss.
@@ -101,7 +101,7 @@ fn remember(latest: Tap) {
 }
 
 fn song_time(reading: Reading, page_time: F64) -> Int {
-  reading.heard_at(page_time.round().to_int_clamped()) - keepsake.lag_ms - @position.origin
+  @position.song_time(reading, page_time.round().to_int_clamped(), keepsake.lag_ms)
 }
 
 // Tells the speaker what's coming up.
@@ -112,10 +112,7 @@ fn conduct(reading: Reading) {
     @last_mix = coming
   }
 
-  (from, to) = @position.advance(reading)
-  for cue in cues_between(@game, from, to) {
-    Speaker.play(Cue { ..cue, at: cue.at + @position.origin })
-  }
+  for cue in @position.next_cues(@game, reading) { Speaker.play(cue) }
 }
 
 task keep_time {

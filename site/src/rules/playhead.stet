@@ -1,7 +1,9 @@
 // Three clocks meet here. A tap is stamped by the page's, a sound is started by the speaker's, and
 // the game is played on the song's, which stops for a pause. All three count milliseconds.
 import ./game { Game }
+import ./lag { Lag }
 import ./rhythm { phrase_ms }
+import ./score { Cue, Voice, belongs, cues_between }
 import ./tendril { window_ms }
 
 // Sounds are handed over this far ahead, so that a slow frame can't make one late.
@@ -16,6 +18,10 @@ pub fn Reading.heard_at(self, page_time: Int) -> Int {
   // A speaker that has stalled keeps its old stamp, and that mustn't make the song race ahead.
   claim result <= @written
 
+  // Short of that, the sound moves on just as fast as the page's clock does.
+  spec elapsed = page_time - @stamp
+  claim if elapsed <= @written - @heard { result - @heard == elapsed } else { result == @written }
+
   min(@heard + (page_time - @stamp), @written)
 }
 
@@ -29,8 +35,27 @@ pub type Playhead {
 
 pub fn Playhead.new() -> Playhead { Playhead {} }
 
+// The time in the song that the player was hearing, at a given time on the page's clock.
+pub fn Playhead.song_time(self, reading: Reading, page_time: Int, lag: Lag) -> Int {
+  reading.heard_at(page_time) - lag - @origin
+}
+
 // Starts the song again, with at least a phrase to listen to before the next note is due.
 pub fn Playhead.resume(edit self, game: Game, reading: Reading) {
+  // It goes back no further than it has to, and skips nothing. Taps are free until just when the
+  // note that's due can be hit.
+  claim if game.tendril is some(tendril) {
+    @cued_until == min(old @cued_until, tendril.due - phrase_ms)
+      and @judged_from == tendril.due - 120
+  }
+
+  // Once the band is complete it never goes back, so the horn can't be played again.
+  claim if game.tendril is none {
+    @cued_until == old @cued_until and @judged_from == old @judged_from
+  }
+
+  claim @cued_until + @origin == reading.written + 400
+
   if game.tendril is some(tendril) {
     @cued_until = min(@cued_until, tendril.due - phrase_ms)
     @judged_from = tendril.due - window_ms
@@ -40,8 +65,31 @@ pub fn Playhead.resume(edit self, game: Game, reading: Reading) {
   @origin = reading.written + lookahead_ms - @cued_until
 }
 
+// The cues to hand over now, with their times on the speaker's clock.
+pub fn Playhead.next_cues(edit self, game: Game, reading: Reading) -> List<Cue> {
+  spec from = max(old @cued_until + old @origin, reading.written)
+  spec to = max(from, reading.written + 400)
+  claim @cued_until + @origin == to and @origin == old @origin and @judged_from == old @judged_from
+
+  // Every voice is moved by the same origin, so the loops stay together across a pause.
+  claim every cue in result {
+    from <= cue.at < to and belongs(game, cue.voice, cue.at - @origin)
+  }
+
+  claim every voice: Voice {
+    every time in (from - @origin)..(to - @origin) {
+      if belongs(game, voice, time) {
+        any cue in result { cue.voice == voice and cue.at == time + @origin }
+      }
+    }
+  }
+
+  (start, end) = @advance(reading)
+  cues_between(game, start, end).map(cue => Cue { ..cue, at: cue.at + @origin })
+}
+
 // The next stretch of the song to hand to the speaker.
-pub fn Playhead.advance(edit self, reading: Reading) -> (Int, Int) {
+fn Playhead.advance(edit self, reading: Reading) -> (Int, Int) {
   spec from = result.0
   spec to = result.1
   claim from <= to <= from + phrase_ms and @cued_until == to and @origin == old @origin
@@ -49,9 +97,45 @@ pub fn Playhead.advance(edit self, reading: Reading) -> (Int, Int) {
   // Nothing is played twice. If the page has stalled, what it missed is dropped and not played
   // late.
   claim from == max(old @cued_until, reading.written - @origin)
+  claim to == max(from, reading.written - @origin + 400) and @judged_from == old @judged_from
 
   written = reading.written - @origin
   start = max(@cued_until, written)
   @cued_until = max(start, written + lookahead_ms)
   (start, @cued_until)
+}
+
+// A tap that's made as a sound reaches the ear is placed at that sound, however late the speaker
+// runs, and whenever its clock was read.
+pub proof fn a_tap_lands_on_what_was_heard(
+  playhead: Playhead,
+  reading: Reading,
+  note: Int,
+  tapped: Int,
+  lag: Lag,
+) {
+  spec in_the_ear = note + playhead.origin + lag
+
+  require in_the_ear <= reading.written and tapped - reading.stamp == in_the_ear - reading.heard
+
+  claim playhead.song_time(reading, tapped, lag) == note
+}
+
+// However long a pause was, the song comes back a whole phrase before a note can be missed.
+pub proof fn a_pause_costs_nothing(
+  paused: Playhead,
+  game: Game,
+  reading: Reading,
+  page_time: Int,
+  lag: Lag,
+) {
+  claim if game.tendril is some(tendril) {
+    resumed(paused, game, reading).song_time(reading, page_time, lag) + phrase_ms <= tendril.due
+  }
+}
+
+spec fn resumed(paused: Playhead, game: Game, reading: Reading) -> Playhead {
+  var playhead = paused
+  playhead.resume(game, reading)
+  playhead
 }

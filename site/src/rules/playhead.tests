@@ -31,3 +31,26 @@ test "the party resumes where it stopped, so the horn isn't heard again" {
   playhead.resume(game_after(8), reading_at(50_000))
   expect playhead.advance(reading_at(50_000)).0 == stopped
 }
+
+test "through any pauses and stalls, a creature stays as late on the rattle as it was played" (
+  gaps: List<(u16, Bool)>,
+) {
+  // The drip's notes are halfway between the mirror's, so the bullfrog is 345 ms after each.
+  game = game_after(2, late: 25)
+  var playhead = Playhead(), written = 0, last_cued = -1
+  for (gap, was_paused) in gaps {
+    written += gap
+    if was_paused { playhead.resume(game, reading_at(written)) }
+    var cues = List<Cue>()
+    for _ in 0..8 {
+      cues.append(playhead.next_cues(game, reading_at(written)))
+      written += 200
+    }
+
+    drip = cues.first_where(cue => cue.voice == :rattle(:drip)) else panic("the drip has stopped")
+    croaks = cues.filter(cue => cue.voice == :creature(:bullfrog))
+    expect croaks.size >= 2 and croaks.all(croak => (croak.at - drip.at).floor_mod(640) == 345)
+    expect cues.all(cue => cue.at > last_cued)
+    last_cued = cues.map(cue => cue.at).max() else last_cued
+  }
+}

@@ -33,7 +33,7 @@ pub fn cues_between(game: Game, from: Int, to: Int) -> List<Cue> {
 }
 
 // Whether a voice should sound at this time. For a creature, only its own song has any say.
-spec fn belongs(game: Game, voice: Voice, time: Int) -> Bool {
+pub spec fn belongs(game: Game, voice: Voice, time: Int) -> Bool {
   match voice {
     :rattle(rattle) => is_in_earshot(game, rattle) and rattle.rhythm().sounds_at(time)
     :creature(creature) => game.band.get(Int(creature)) is some(song) and song.sounds_at(time)
