@@ -48,6 +48,15 @@ pub fn Game.new(take band: Band, now: Int) -> Game {
 pub fn Game.rattle(self) -> Rattle? { Rattle.all.get(@band.size) }
 
 pub fn Game.stage(self, now: Int) -> Stage {
+  // The mix's claims are about the stage, so this ties it to the tendril that's judging the taps.
+  claim if @tendril is some(tendril) and (@band.is_empty() or now >= @solo_ends) {
+    result is :winding(lead) | :holding(lead)
+      and Int(lead) == @band.size
+      and (result is :holding(_)) == tendril.is_tight()
+  } else {
+    result is :solo(_) | :horn | :party
+  }
+
   if now < @solo_ends and not @band.is_empty() { return :solo(Rattle.all[@band.size - 1]) }
   has_tooted = now >= @solo_ends.saturating_add(horn_ms)
   tendril = @tendril else return if has_tooted { :party } else { :horn }

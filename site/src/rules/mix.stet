@@ -72,3 +72,16 @@ pub proof fn the_lead_stands_out(
   claim if Int(other) < game.band.size { mix.rattles[Int(other)].volume == 0 }
   claim mix.creatures[Int(creature)].volume >= 15
 }
+
+// Every turn can be heard.
+pub proof fn each_turn_muffles_the_lead(looser: Game, tighter: Game, now: Int, lead: Rattle) {
+  require looser.stage(now) == :winding(lead)
+  require tighter.stage(now) == :winding(lead) or tighter.stage(now) == :holding(lead)
+  require looser.tendril is some(fewer)
+    and tighter.tendril is some(more)
+    and fewer.turns < more.turns
+
+  spec before = mix_at(looser, now).rattles[Int(lead)]
+  spec after = mix_at(tighter, now).rattles[Int(lead)]
+  claim after.volume < before.volume and after.muffling > before.muffling
+}

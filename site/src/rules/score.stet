@@ -41,6 +41,16 @@ pub spec fn belongs(game: Game, voice: Voice, time: Int) -> Bool {
   }
 }
 
+// Whatever `is_in_earshot` may say, nobody is judged against a note that isn't in the score, and a
+// rattle that's been swallowed has left it.
+pub proof fn the_score_follows_the_tendril(game: Game, rattle: Rattle, time: Int) {
+  claim if game.tendril is some(tendril) and Int(rattle) == game.band.size {
+    belongs(game, :rattle(rattle), time) == tendril.rhythm.sounds_at(time)
+  }
+
+  claim if Int(rattle) < game.band.size { not belongs(game, :rattle(rattle), time) }
+}
+
 spec fn has_every_note(cues: [Cue], game: Game, voice: Voice, from: Int, to: Int) -> Bool {
   every time in from..to {
     if belongs(game, voice, time) {
