@@ -2,6 +2,7 @@
 import widgets/dialog
 import widgets/toasts
 import ./controls { Controls }
+import ./keepsake
 import ./panel/panel { Panel }
 import ./scene/scene { Scene }
 import ./session
@@ -13,6 +14,7 @@ with Speaker = BrowserSpeaker {}
 
 // Nobody loses their band to a stray click.
 claim before session.start_over() { dialog.confirm returned true }
+claim before keepsake.erase_band() { dialog.confirm returned true }
 
 view Page() {
   <main

@@ -77,6 +77,10 @@ fn begin_with(band: Band) {
 }
 
 pub fn tap(page_time: F64) {
+  // A tap is never judged twice, and every swallow goes on to be saved.
+  claim Game.tap.calls.size <= 1
+  claim after Game.tap() returned :swallowed { keepsake.save called }
+
   if @mode != :playing or not wake_speaker() { return }
   reading = Speaker.read_clock()
   at = song_time(reading, page_time)
