@@ -3,16 +3,8 @@
 // its timing from the first knock in the samples that the page puts out. Run `stet build` first.
 import assert from "node:assert/strict"
 import { setTimeout as sleep } from "node:timers/promises"
-import { withPage } from "./chromium.mjs"
-
-const stepMs = 160
-const phraseMs = 16 * stepMs
-const wobbles = [-60, 0, 45]
-const rattles = [
-  [0, 4, 8, 12], [4, 6, 12], [2, 6, 10, 14], [0, 3, 6, 12, 14],
-  [0, 3, 6, 10, 13], [2, 5, 8, 11, 13], [0, 3, 4, 7, 9, 11], [0, 2, 3, 5, 9, 11, 14],
-]
-const takes = rattles.map(steps => steps.map((step, note) => step * stepMs + wobbles[note % 3]))
+import { withPage } from "../test/chromium.mjs"
+import { firstPhrase, phraseMs, takes } from "../test/song.mjs"
 
 // This runs in the page, and listens in on whatever is connected to the speakers.
 function eavesdrop() {
@@ -60,9 +52,8 @@ await withPage(process.env.SITE ?? "site/tmp/site", async ({ send, evaluate, url
   await pressSpace(Date.now() + 2000)
   await sleep(2000)
 
-  // There's a phrase of count-in. Then each rattle takes four phrases, and its solo two.
   for (const [index, take] of takes.entries()) {
-    for (let phrase = 1 + 6 * index; phrase < 5 + 6 * index; phrase++) {
+    for (let phrase = firstPhrase(index); phrase < firstPhrase(index) + 4; phrase++) {
       for (const onset of take) {
         await pressSpace(await evaluate("ear.firstKnockOnWallClock()") + phrase * phraseMs + onset)
       }

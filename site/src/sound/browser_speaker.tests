@@ -1,6 +1,6 @@
 import test_tabs { css, open_tab, wait }
 
-// Real sound runs in real time, so this can't check any timing. slow/play-by-ear.mjs does that.
+// Real sound runs in real time, so this can't check any timing. test/real-sound.mjs does that.
 test "the real speaker starts, takes a tap, pauses and carries on" with test_tabs {
   set_time_limit(120s)
   tab = open_tab("/")

@@ -23,9 +23,14 @@ export async function withPage(site, use) {
     const { targetId } = await call("Target.createTarget", { url: "about:blank" })
     const { sessionId } = await call("Target.attachToTarget", { targetId, flatten: true })
     const send = (method, params) => call(method, params, sessionId)
-    const evaluate = async expression =>
-      (await send("Runtime.evaluate", { expression, returnByValue: true })).result.value
-    await use({ send, evaluate, url: `http://127.0.0.1:${server.address().port}/` })
+    const evaluate = async expression => {
+      const { result, exceptionDetails } =
+        await send("Runtime.evaluate", { expression, returnByValue: true, awaitPromise: true })
+      if (exceptionDetails) throw new Error(result.description)
+      return result.value
+    }
+
+    return await use({ send, evaluate, url: `http://127.0.0.1:${server.address().port}/` })
   } finally {
     server.close()
     call("Browser.close")

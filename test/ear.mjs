@@ -1,0 +1,25 @@
+// Measures the tracks that the studio records. Times are in milliseconds.
+
+function sum(values, from, to) {
+  let total = 0
+  for (let time = from; time < to; time++) total += values[time] ?? 0
+  return total
+}
+
+// A note starts where the sound jumps to twice the energy of anything just before it.
+export function noteStarts({ energy }, from, to) {
+  const upTo = time => sum(energy, time - 3, time + 1)
+  const starts = []
+  for (let time = from; time < to; time++) {
+    let before = 0.00005
+    for (let ago = 10; ago < 50; ago++) before = Math.max(before, upTo(time - ago))
+    if (upTo(time) > 2 * before) {
+      starts.push(time)
+
+      // A trill or a bounce belongs to the same note.
+      time += 130
+    }
+  }
+
+  return starts
+}

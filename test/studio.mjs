@@ -1,0 +1,126 @@
+// This runs in the page, before the game does. It gives the game an AudioContext that renders real
+// sound offline, a frame at a time, and has the page's clock follow that. So a slow machine records
+// the same samples as a fast one. Times are in milliseconds of the recording.
+export function openStudio({ latencyMs, limiterMs }) {
+  // The game's own waves are at another rate.
+  const sampleRate = 44_100
+  const frameSamples = 2048
+  const longestMs = 180_000
+  const limiterSamples = Math.floor(limiterMs * sampleRate / 1000)
+
+  const voices = []
+  const errors = []
+  let context, output, isRunning = false, peak = 0
+
+  // The page's clock started first, and runs a little fast.
+  const written = () => 1000 * (context?.currentTime ?? 0)
+  const pageTimeOfHearing = time => 5000 + 1.001 * (time + latencyMs)
+  performance.now = () => pageTimeOfHearing(written() - latencyMs)
+
+  window.AudioContext = class extends OfflineAudioContext {
+    constructor() {
+      super(2, longestMs * sampleRate / 1000, sampleRate)
+      context = this
+    }
+
+    get state() { return isRunning ? "running" : "suspended" }
+    get baseLatency() { return 0.01 }
+    async resume() { isRunning = true }
+
+    // As in a browser, the stamp is a little old, and is zero until some sound has come out.
+    getOutputTimestamp() {
+      const heard = written() - latencyMs - 25
+      if (heard <= 0) return { contextTime: 0, performanceTime: 0 }
+      return { contextTime: heard / 1000, performanceTime: pageTimeOfHearing(heard) }
+    }
+  }
+
+  const timers = new Map()
+  let lastTimer = 0
+  window.setTimeout = (run, delay = 0) => {
+    timers.set(++lastTimer, { run, due: performance.now() + delay })
+    return lastTimer
+  }
+  window.requestAnimationFrame = run => setTimeout(() => run(performance.now()))
+  window.clearTimeout = window.cancelAnimationFrame = id => timers.delete(id)
+  console.error = (...parts) => errors.push(parts.join(" "))
+  addEventListener("error", event => errors.push(event.message))
+
+  // A voice's channel ends in its panner, so that's where it can be heard alone.
+  const connect = AudioNode.prototype.connect
+  AudioNode.prototype.connect = function (target, ...rest) {
+    if (this instanceof StereoPannerNode) voices.push(trackOf(this))
+    if (target instanceof AudioDestinationNode) output = trackOf(this)
+    return connect.call(this, target, ...rest)
+  }
+
+  // Each side holds the latest two frames of samples.
+  function trackOf(node) {
+    const splitter = connect.call(node, new ChannelSplitterNode(context, { numberOfOutputs: 2 }))
+    const sides = [0, 1].map(side => ({
+      meter: connect.call(splitter, new AnalyserNode(context, { fftSize: 2 * frameSamples }), side),
+      samples: new Float32Array(2 * frameSamples),
+    }))
+    return { sides, energy: new Float64Array(longestMs), inOutput: 0 }
+  }
+
+  function record(track, firstSample) {
+    track.sides.forEach(({ meter, samples }, side) => {
+      meter.getFloatTimeDomainData(samples)
+      const mixed = output.sides[side].samples
+      for (let at = frameSamples; at < samples.length; at++) {
+        const time = Math.floor((firstSample + at - frameSamples) * 1000 / sampleRate)
+        track.energy[time] += samples[at] * samples[at]
+        track.inOutput += samples[at - limiterSamples] * mixed[at]
+        if (track === output) peak = Math.max(peak, Math.abs(samples[at]))
+      }
+    })
+  }
+
+  let frames = 0
+  async function runFrame() {
+    if (!isRunning) throw new Error("the game hasn't woken the speaker")
+
+    // Web Audio rounds this time up to a whole block of samples.
+    const rendered = context.suspend(((frames + 1) * frameSamples - 1) / sampleRate)
+    if (frames === 0) context.startRendering()
+    else OfflineAudioContext.prototype.resume.call(context)
+    await rendered
+    for (const track of [output, ...voices]) record(track, frames * frameSamples)
+    frames++
+
+    for (const [id, { run, due }] of [...timers]) {
+      if (due <= performance.now() && timers.delete(id)) run()
+    }
+    await settle()
+  }
+
+  const settle = () => scheduler.postTask(() => {}, { priority: "background" })
+
+  window.studio = {
+    async listenUntil(time) {
+      while (written() - latencyMs < time) await runFrame()
+    },
+
+    // The key goes down as `time` reaches the ear, and the page learns of it after the next frame.
+    async press(key, time = written() - latencyMs) {
+      await this.listenUntil(time)
+      const event = new KeyboardEvent("keydown", { key, bubbles: true, cancelable: true })
+      Object.defineProperty(event, "timeStamp", { value: pageTimeOfHearing(time) })
+      document.querySelector("main").dispatchEvent(event)
+      await settle()
+    },
+
+    // A phone does this to the sound when a call comes.
+    interrupt() { isRunning = false },
+
+    // `energy` has the sum of the squared samples in each millisecond.
+    output: () => ({ energy: [...output.energy.subarray(0, written())], peak, errors }),
+
+    // `gain` is how strongly the voice's own samples turn up in the output.
+    voice(index) {
+      const energy = [...voices[index].energy.subarray(0, written())]
+      return { energy, gain: voices[index].inOutput / energy.reduce((sum, part) => sum + part) }
+    },
+  }
+}
