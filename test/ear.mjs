@@ -23,3 +23,17 @@ export function noteStarts({ energy }, from, to) {
 
   return starts
 }
+
+export const decibels = amplitude => 20 * Math.log10(amplitude)
+
+// The loudest twentieth of a second that begins in this stretch, in decibels.
+export function loudness({ energy, sampleRate }, from, to) {
+  let most = 0
+  for (let time = from; time < to; time++) most = Math.max(most, sum(energy, time, time + 50))
+  return decibels(Math.sqrt(most / (sampleRate / 20)))
+}
+
+// This doubles if a sound goes up an octave, and doesn't depend on its volume.
+export function brightness({ energy, treble }, from, to) {
+  return Math.sqrt(sum(treble, from, to) / sum(energy, from, to))
+}

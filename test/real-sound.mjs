@@ -5,7 +5,7 @@ import assert from "node:assert/strict"
 import { test } from "node:test"
 import { setTimeout as sleep } from "node:timers/promises"
 import { withPage } from "./chromium.mjs"
-import { noteStarts } from "./ear.mjs"
+import { brightness, decibels, loudness, noteStarts } from "./ear.mjs"
 import { firstPhrase, phraseMs, rhythms, takes } from "./song.mjs"
 import { openStudio } from "./studio.mjs"
 
@@ -15,13 +15,15 @@ const latencyMs = 180
 const limiterMs = 6
 
 const hornPhrase = firstPhrase(8)
-const pausePhrase = hornPhrase + 4
+const partyPhrase = hornPhrase + 1
+const pausePhrase = partyPhrase + 4
 const resumePhrase = pausePhrase + 2
 
 const { firstKnock, saved, output, voices } = await withPage(process.env.SITE, playWholeGame)
 
 // The desk's channels are in the order of `all_voices`.
-const [rattles, creatures, horn] = [voices.slice(0, 8), voices.slice(8, 16), voices[21]]
+const [rattles, creatures] = [voices.slice(0, 8), voices.slice(8, 16)]
+const [pluck, , chime, gulp, , horn] = voices.slice(16)
 
 async function playWholeGame({ send, evaluate, url }) {
   const studio = (method, ...values) => evaluate(`studio.${method}(...${JSON.stringify(values)})`)
@@ -57,6 +59,11 @@ async function playWholeGame({ send, evaluate, url }) {
 
 // When a phrase starts, on a voice's own track.
 const startOf = phrase => firstKnock - limiterMs + phrase * phraseMs
+const during = phrase => [startOf(phrase), startOf(phrase + 1)]
+
+function assertNear(actual, expected, tolerance, name) {
+  assert.ok(Math.abs(actual - expected) <= tolerance, `${name} is ${actual}, and not ${expected}`)
+}
 
 // The track has these notes in each of `count` phrases from `start`, and no others. A note may take
 // 10 ms to speak, and each clock is rounded to the millisecond.
@@ -104,6 +111,85 @@ test("after a pause and a phone call, the creatures come back together", () => {
 test("the horn toots once, after the last solo", () => {
   assertPlays(horn, [0], startOf(hornPhrase), 1, "the horn")
   assert.equal(noteStarts(horn, 0, horn.energy.length).length, 1)
+})
+
+test("every note of the lead is louder than any other rattle or creature around it", () => {
+  for (const [index, lead] of rattles.entries()) {
+    for (let phrase = firstPhrase(index); phrase < firstPhrase(index) + 3; phrase++) {
+      for (const time of rhythms[index].map(onset => startOf(phrase) + onset)) {
+        // The solo that came before is allowed to be louder.
+        const from = Math.max(time - 320, startOf(firstPhrase(index)))
+        for (const [other, voice] of [...rattles, ...creatures].entries()) {
+          const excess = loudness(voice, from, time + 320) - loudness(lead, time, time + 30)
+          assert.ok(voice === lead || excess < 0, `voice ${other} is ${excess} dB over ${index}`)
+        }
+      }
+    }
+  }
+})
+
+test("each rattle starts at its own loudness, with the next coming through behind it", () => {
+  for (const [index, percent] of [100, 95, 90, 86, 82, 78, 74, 70].entries()) {
+    const time = startOf(firstPhrase(index)) + rhythms[index][0]
+    const expected = decibels(0.2 * percent / 100)
+    assertNear(loudness(rattles[index], time, time + 30), expected, 0.15, `rattle ${index}`)
+    if (index === 7) continue
+    const next = loudness(rattles[index + 1], ...during(firstPhrase(index)))
+    assertNear(next, expected + decibels(1 / 3), 1, `the rattle behind ${index}`)
+  }
+})
+
+test("each phrase of hits leaves the rattle quieter and duller", () => {
+  for (const [index, rattle] of rattles.entries()) {
+    for (const phrase of [firstPhrase(index), firstPhrase(index) + 1]) {
+      const [before, after] = [during(phrase), during(phrase + 1)]
+      assert.ok(loudness(rattle, ...after) < loudness(rattle, ...before) - 2, `rattle ${index}`)
+      const dulling = brightness(rattle, ...after) / brightness(rattle, ...before)
+      assert.ok(dulling < 0.95, `rattle ${index} keeps ${dulling} of its brightness`)
+    }
+  }
+})
+
+test("a rattle is silent from when its tendril is tight", () => {
+  for (const [index, rattle] of rattles.entries()) {
+    // The tap that tightens it is late by the latency and a frame, and then the fader has to close.
+    const tap = startOf(firstPhrase(index) + 2) + takes[index].at(-1)
+    const level = loudness(rattle, tap + latencyMs + 250, rattle.energy.length)
+    assert.ok(level < -75, `rattle ${index} is still at ${level} dB`)
+  }
+})
+
+test("each creature sings out in its solo, and is hushed for the horn", () => {
+  // The chords come round every four phrases, so these compare a creature with the same notes at
+  // the party. They leave out the ends of a phrase, where faders move.
+  const level = (track, phrase) => loudness(track, startOf(phrase) + 100, startOf(phrase) + 1600)
+  const atParty = phrase => phrase + 4 * Math.ceil((partyPhrase - phrase) / 4)
+  for (const [index, creature] of creatures.entries()) {
+    for (const [phrase, volume] of [[firstPhrase(index) + 5, 100], [hornPhrase, 15]]) {
+      const change = level(creature, phrase) - level(creature, atParty(phrase))
+      assertNear(change, decibels(volume / 75), 0.5, `creature ${index} in phrase ${phrase}`)
+    }
+  }
+})
+
+test("a hit twangs at once, and a tight tendril 19 semitones above a slack one", () => {
+  const [slack, tight] = [1, 4].map(phrase => {
+    const soonest = startOf(phrase) + takes[0][0] + latencyMs
+    assert.equal(noteStarts(pluck, soonest, soonest + 60).length, 1)
+    return brightness(pluck, soonest, soonest + 500)
+  })
+  assertNear(12 * Math.log2(tight / slack), 19, 0.5, "the rise")
+})
+
+test("every voice reaches the speakers, about as strongly as every other", () => {
+  for (const voice of [...rattles, ...creatures, pluck, chime, gulp, horn]) {
+    assertNear(decibels(voice.gain / rattles[0].gain), 0, 2, `voice ${voices.indexOf(voice)}`)
+  }
+})
+
+test("a pause is silent, once the wind has died down", () => {
+  assert.ok(loudness(output, ...during(pausePhrase - 1)) > -20)
+  assert.ok(loudness(output, startOf(resumePhrase) - 1000, startOf(resumePhrase)) < -75)
 })
 
 test("nothing clips, and the page reports no error", () => {

@@ -61,7 +61,8 @@ export function openStudio({ latencyMs, limiterMs }) {
       meter: connect.call(splitter, new AnalyserNode(context, { fftSize: 2 * frameSamples }), side),
       samples: new Float32Array(2 * frameSamples),
     }))
-    return { sides, energy: new Float64Array(longestMs), inOutput: 0 }
+    const [energy, treble] = [new Float64Array(longestMs), new Float64Array(longestMs)]
+    return { sides, energy, treble, inOutput: 0 }
   }
 
   function record(track, firstSample) {
@@ -71,6 +72,7 @@ export function openStudio({ latencyMs, limiterMs }) {
       for (let at = frameSamples; at < samples.length; at++) {
         const time = Math.floor((firstSample + at - frameSamples) * 1000 / sampleRate)
         track.energy[time] += samples[at] * samples[at]
+        track.treble[time] += (samples[at] - samples[at - 1]) ** 2
         track.inOutput += samples[at - limiterSamples] * mixed[at]
         if (track === output) peak = Math.max(peak, Math.abs(samples[at]))
       }
@@ -114,13 +116,18 @@ export function openStudio({ latencyMs, limiterMs }) {
     // A phone does this to the sound when a call comes.
     interrupt() { isRunning = false },
 
-    // `energy` has the sum of the squared samples in each millisecond.
-    output: () => ({ energy: [...output.energy.subarray(0, written())], peak, errors }),
+    output: () => ({ ...tapeOf(output), peak, errors }),
+    voice: index => tapeOf(voices[index]),
+  }
 
-    // `gain` is how strongly the voice's own samples turn up in the output.
-    voice(index) {
-      const energy = [...voices[index].energy.subarray(0, written())]
-      return { energy, gain: voices[index].inOutput / energy.reduce((sum, part) => sum + part) }
-    },
+  // For each millisecond, `energy` has the sum of the squared samples, and `treble` that of the
+  // steps between them. `gain` is how strongly the track's own samples turn up in the output.
+  function tapeOf({ energy, treble, inOutput }) {
+    return {
+      energy: [...energy.subarray(0, written())],
+      treble: [...treble.subarray(0, written())],
+      gain: inOutput / energy.reduce((sum, part) => sum + part),
+      sampleRate,
+    }
   }
 }

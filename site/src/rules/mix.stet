@@ -1,6 +1,6 @@
 // How loud each part of the bus is. Volumes and muffling are percentages.
 import ./cast { Creature, Rattle }
-import ./game { Game, Stage }
+import ./game { Game }
 
 // The mirror, the stop arm and the drip are all heard from the start.
 const outside_count = 3
@@ -17,7 +17,7 @@ pub data Mix { rattles: List<Level>, creatures: List<Level> }
 pub fn mix_at(game: Game, now: Int, spotlight: Rattle? = none) -> Mix {
   Mix {
     rattles: Rattle.all.map(rattle => rattle_level(game, rattle, now)),
-    creatures: Creature.all.map(creature => creature_level(game.stage(now), creature, spotlight)),
+    creatures: Creature.all.map(creature => creature_level(game, creature, now, spotlight)),
   }
 }
 
@@ -42,10 +42,12 @@ fn rattle_level(game: Game, rattle: Rattle, now: Int) -> Level {
   }
 }
 
-fn creature_level(stage: Stage, creature: Creature, spotlight: Rattle?) -> Level {
-  volume = match stage {
+fn creature_level(game: Game, creature: Creature, now: Int, spotlight: Rattle?) -> Level {
+  volume = match game.stage(now) {
     :solo(rattle) => if rattle.creature == creature { 100 } else { 45 }
-    :winding(_) | :holding(_) => 28
+
+    // Muffling takes more off the lead than its volume shows, so the band has to fade with it.
+    :winding(lead) | :holding(lead) => 15 + 13 * (100 - game.grip(lead)) / 100
     :horn => 15
     :party if spotlight is some(rattle) => if rattle.creature == creature { 100 } else { 15 }
     :party => 75

@@ -30,3 +30,13 @@ test "a new creature sings out, and then makes way for the next rattle" {
   expect volumes(after.creatures[..3]) == [28, 28, 28]
   expect volumes(after.rattles) == [0, 0, 0, 86, 28, 0, 0, 0]
 }
+
+test "the band fades as the tendril tightens" {
+  var game = game_after(1), heard = List<Int>()
+  for _ in 0..10 {
+    heard.push(mix_at(game, game.solo_ends).creatures[0].volume)
+    _ = hit(edit game)
+  }
+
+  expect heard == [28, 26, 25, 23, 22, 20, 19, 17, 16, 15]
+}

@@ -59,10 +59,11 @@ fn boing() -> Wave {
   coil.shaped(time => decay(time, 0.06)).plus(hiss(2000.0, 0.005), 0.6)
 }
 
-// The ear is keenest in a cricket's range, so the high voices are set lower.
+// The ear is keenest in a cricket's range, so the high voices are set lower. None is louder than a
+// rattle, or it would drown out the lead.
 fn call(creature: Creature) -> Wave {
   match creature {
-    :bullfrog => rum().finished(0.26)
+    :bullfrog => rum().finished(0.2)
     :katydid => rasp().finished(0.1)
     :field_cricket => chirp().finished(0.06)
     :green_frog => gunk().finished(0.17)

@@ -16,3 +16,7 @@ test "the rattles are equally loud, and have faded by the next step" {
   expect sound.loudness().is_near(0.2, 0.001)
   expect tail.loudness() < 0.06
 }
+
+test "no creature is louder than a rattle at the same volume" {
+  expect wave_of(:creature(Creature.all[each(0..8)])).loudness() < 0.201
+}
