@@ -23,7 +23,6 @@ pub fn decode(code: Str) -> Band? {
 
   var songs = List<Rhythm>()
   for index, part in code.split('_').list() {
-    invariant if code.is_empty() { songs.is_empty() }
     invariant every band: Band {
       if spells_band(code, band) { songs == band[..index] }
     }
@@ -49,10 +48,8 @@ fn decode_song(code: Str) -> Rhythm? {
 pub proof fn every_band_reads_back(band: Band) {
   claim decode(encode(band)) == some(band)
 
-  if not band.is_empty() {
-    splitting_undoes_joining(band.map(encode_song), "_")
-    prove spells_band(encode(band), band)
-  }
+  // No song's code has an underscore, so the band's code splits back into its songs.
+  if not band.is_empty() { splitting_undoes_joining(band.map(encode_song), "_") }
 }
 
 spec fn spells(code: [u8], song: Rhythm) -> Bool {

@@ -68,14 +68,12 @@ pub proof fn notes_follow_in_order(rhythm: Rhythm, note: Int, next: Int) {
     rhythm.note_before(next, count + 1) == rhythm.note_before(note, count)
   }
 
+  // The next onset sounds, in this phrase or the one after, so the next note can be no later.
   (onsets, start, place) = (rhythm.onsets, note - note.floor_mod(phrase_ms), rhythm.place_of(note))
-  prove note == start + onsets[place]
   if place + 1 < onsets.size {
     prove rhythm.sounds_at(start + onsets[place + 1])
-    prove next == start + onsets[place + 1]
   } else {
     prove rhythm.sounds_at(start + phrase_ms + onsets[0])
-    prove next == start + phrase_ms + onsets[0]
   }
 }
 

@@ -21,6 +21,9 @@ pub fn take_from(tendril: Tendril) -> Rhythm {
   claim repeats_taps(result, tendril.held)
 
   onsets = tendril.held.map(onset_of)
+
+  // The held phrase may have begun on any note. Turned to begin on the first, it lines up with
+  // them.
   spec notes = tendril.rhythm.onsets
   spec first = notes.size - tendril.rhythm.place_of(tendril.due)
   spec by_note = onsets[first..] + onsets[..first]

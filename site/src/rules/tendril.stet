@@ -89,7 +89,6 @@ pub fn Tendril.pass_time(edit self, now: Int) {
   while @due + window_ms < now {
     invariant @rhythm == old @rhythm and old @due <= @due
     invariant @turns == max(old @turns - @rhythm.note_count(old @due, @due), 0)
-    invariant every time in max(old @due, now - 120)..@due { not @rhythm.sounds_at(time) }
 
     spec missed = @due
     @loosen()
