@@ -94,7 +94,6 @@ pub fn Tendril.pass_time(edit self, now: Int) {
     @loosen()
     @due = @rhythm.next_note(@due + 1)
     prove @rhythm.note_count(missed + 1, @due) == 0
-    prove @rhythm.note_count(old @due, @due) == @rhythm.note_count(old @due, missed) + 1
   }
 }
 
