@@ -30,7 +30,6 @@ function eavesdrop() {
       ear.peak = Math.max(ear.peak, data.peak)
     }
 
-    // The audio clock can slip against the wall clock, so this is asked again before each tap.
     ear.firstKnockOnWallClock = () => {
       const { contextTime, performanceTime } = node.context.getOutputTimestamp()
       return performance.timeOrigin + performanceTime + 1000 * (ear.firstKnock - contextTime)
@@ -45,6 +44,15 @@ await withPage(process.env.SITE ?? "site/tmp/site", async ({ send, evaluate, url
     for (const type of ["keyDown", "keyUp"]) send("Input.dispatchKeyEvent", { type, ...key })
   }
 
+  // The audio clock can slip against the wall clock during a wait, so this asks again after each.
+  async function waitToHear(songTime) {
+    for (;;) {
+      const time = await evaluate("ear.firstKnockOnWallClock()") + songTime
+      if (!(time > Date.now())) return time
+      await sleep(time - Date.now())
+    }
+  }
+
   await send("Page.enable")
   await send("Page.setBypassCSP", { enabled: true })
   await send("Page.addScriptToEvaluateOnNewDocument", { source: `(${eavesdrop})()` })
@@ -54,9 +62,7 @@ await withPage(process.env.SITE ?? "site/tmp/site", async ({ send, evaluate, url
 
   for (const [index, take] of takes.entries()) {
     for (let phrase = firstPhrase(index); phrase < firstPhrase(index) + 4; phrase++) {
-      for (const onset of take) {
-        await pressSpace(await evaluate("ear.firstKnockOnWallClock()") + phrase * phraseMs + onset)
-      }
+      for (const onset of take) await pressSpace(await waitToHear(phrase * phraseMs + onset))
     }
   }
 
