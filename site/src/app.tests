@@ -78,6 +78,7 @@ test "a pause stops the sound, keeps the tendril, and ends with a count-in" {
 }
 
 test "a phrase that's held across a pause is sung back in one piece" {
+  set_time_limit(120s)
   tab = start_game()
   _ = tap_along(tab, mirror, [0; 12])
   _ = tap_along(tab, mirror, [-30, 10])

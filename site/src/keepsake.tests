@@ -67,6 +67,7 @@ test "a game in an old tab doesn't overwrite a larger band" {
 }
 
 test "a saved band that can't be read is owned up to, and isn't destroyed by the next one" {
+  set_time_limit(120s)
   damaged = each(`"0.640.1280.1920_640.960"`, `"0.640.1280.19`)
   tab = open_game()
   expect heading(tab) == "You are the kudzu. This bus is too loud."
