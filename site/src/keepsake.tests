@@ -66,6 +66,37 @@ test "a game in an old tab doesn't overwrite a larger band" {
   expect tab.stored(:local, "kudzu-band") == "\"{full_band}\""
 }
 
+test "a game in an old tab doesn't overwrite a band of the same size" {
+  tab = start_game()
+  tab.store(:local, "kudzu-band", `"1.641.1281.1921"`, is_heard: false)
+  _ = tap_along(tab, mirror, [0; 16])
+  expect tab.stored(:local, "kudzu-band") == `"1.641.1281.1921"`
+  expect heading(tab) == "Welcome back" and tab.texts(css(".roster small")) == ["bass, 1 ms late"]
+}
+
+test "starting over in an old tab doesn't erase creatures that it never showed" {
+  set_time_limit(120s)
+  tab = open_saved_game(1)
+  tab.store(:local, "kudzu-band", "\"{full_band}\"", is_heard: false)
+  tab.click("Start over")
+  tab.click("Clear the bus")
+  expect tab.stored(:local, "kudzu-band") == "\"{full_band}\""
+  expect tab.is_visible("You've swallowed 8 of the bus's 8 rattles.")
+}
+
+test "an old tab carries on from what was won in another, so what's won in it is saved too" {
+  set_time_limit(120s)
+  tab = start_game()
+  tab.hide()
+  tab.store(:local, "kudzu-band", `"1.641.1281.1921_642.962.1922"`, is_heard: each(true, false))
+  tab.show()
+  expect tab.is_visible("You've swallowed 2 of the bus's 8 rattles.")
+  tab.press("space")
+  wait_for_heading(tab, "Tap along with the drip on the bonnet")
+  _ = tap_along(tab, :rattle(:drip), [3; 16])
+  expect tab.stored(:local, "kudzu-band") == `"1.641.1281.1921_642.962.1922_323.963.1603.2243"`
+}
+
 test "a saved band that can't be read is owned up to, and isn't destroyed by the next one" {
   set_time_limit(120s)
   damaged = each(`"0.640.1280.1920_640.960"`, `"0.640.1280.19`)
