@@ -16,6 +16,9 @@ with Speaker = BrowserSpeaker {}
 claim before session.start_over() { dialog.confirm returned true }
 claim before keepsake.erase_band() { dialog.confirm returned true }
 
+// Nothing goes around the rules for saving.
+claim never uses Storage.set except [keepsake.save, keepsake.erase_band, keepsake.save_lag]
+
 view Page() {
   <main
     id="field"

@@ -8,6 +8,7 @@ import ./rules/band_code
 import ./rules/cast { rattle_count }
 import ./rules/game { Band }
 import ./rules/lag { Lag }
+import ./rules/saving
 
 live saved_band = storage.slot<Text>("kudzu-band", "", from_text: readable_code)
 live saved_lag = storage.slot<Int>("kudzu-lag", 0)
@@ -29,12 +30,9 @@ fn decode_whole_band(code: Str) -> Band? {
   if band.size == rattle_count { band } else { none }
 }
 
-// A game that was left open in another tab mustn't replace a larger band.
-pub fn save(band: Band) {
-  if band.size >= @own_band.size { @saved_band.set(band_code.encode(band)) }
-}
+pub fn save(won: Band) { @saved_band.change(code => saving.record(edit code, won)) }
 
-pub fn erase_band() { @saved_band.set("") }
+pub fn erase_band(shown: Band) { @saved_band.change(code => saving.erase(edit code, shown)) }
 
 pub fn save_lag(measured: Lag) { @saved_lag.set(measured) }
 

@@ -57,7 +57,7 @@ pub fn pause() {
 }
 
 pub fn start_over() {
-  keepsake.erase_band()
+  keepsake.erase_band(@game.band)
   begin_with([])
 }
 
