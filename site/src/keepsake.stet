@@ -10,7 +10,9 @@ import ./rules/game { Band }
 import ./rules/lag { Lag }
 import ./rules/saving
 
-live saved_band = storage.slot<Text>("kudzu-band", "", from_text: readable_code)
+const band_key = "kudzu-band"
+
+live saved_band = storage.slot<Text>(band_key, "", from_text: readable_code)
 live saved_lag = storage.slot<Int>("kudzu-lag", 0)
 
 pub live lag_ms: Lag = Lag.of(@saved_lag.value) else 0
@@ -25,12 +27,22 @@ fn readable_code(stored: Str) -> Text? {
   if band_code.decode(code) is none { none } else { code }
 }
 
+// The slot may not have heard yet of another tab's save.
+fn newest_code() -> Text? { readable_code(try Storage.get(:local, band_key)) }
+
 fn decode_whole_band(code: Str) -> Band? {
   band = try band_code.decode(code)
   if band.size == rattle_count { band } else { none }
 }
 
-pub fn save(won: Band) { @saved_band.change(code => saving.record(edit code, won)) }
+pub fn read_again() { @saved_band.read_again() }
+
+// The slot's `change` may run a handler, which would put `session.tap` beyond the prover.
+pub fn save(won: Band) {
+  var code = newest_code() else ""
+  saving.record(edit code, won)
+  @saved_band.set(code)
+}
 
 pub fn erase_band(shown: Band) { @saved_band.change(code => saving.erase(edit code, shown)) }
 

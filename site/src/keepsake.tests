@@ -60,9 +60,9 @@ test "a link that's been cut short says so" {
 
 test "a game in an old tab doesn't overwrite a larger band" {
   tab = start_game()
-  tab.store(:local, "kudzu-band", "\"{full_band}\"")
+  tab.store(:local, "kudzu-band", "\"{full_band}\"", is_heard: false)
   _ = tap_along(tab, mirror, [0; 16])
-  expect heading(tab) == "Swallowed!"
+  expect times_of(:effect(:gulp)).size == 1
   expect tab.stored(:local, "kudzu-band") == "\"{full_band}\""
 }
 

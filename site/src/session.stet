@@ -1,7 +1,7 @@
 // The game as it's being played. This joins the rules to the speaker and to the passing frames.
 import ./keepsake
 import ./rules/cast { Rattle }
-import ./rules/game { Band, Game, Outcome }
+import ./rules/game { Band, Game, Outcome, includes }
 import ./rules/mix { Mix, mix_at }
 import ./rules/playhead { Playhead, Reading }
 import ./rules/rhythm { phrase_ms }
@@ -58,7 +58,7 @@ pub fn pause() {
 
 pub fn start_over() {
   keepsake.erase_band(@game.band)
-  begin_with([])
+  begin_with(keepsake.own_band)
 }
 
 // Leaves a friend's band for the player's own bus.
@@ -149,10 +149,20 @@ task mime {
   }
 }
 
-// A hidden tab gets no frames, so the song couldn't go on.
-task pause_when_hidden {
+// There's one band for every tab, so a game that's behind it couldn't save what it won.
+task follow_saved_band {
+  restart on keepsake.own_band
+
+  if keepsake.linked_band is none and not includes(@game.band, keepsake.own_band) {
+    begin_with(keepsake.own_band)
+  }
+}
+
+// A hidden tab gets no frames, so the song couldn't go on. It may not hear of other tabs' saves
+// either.
+task watch_visibility {
   loop {
     await Window.wait_for(["visibilitychange"])
-    if not Window.is_visible() { pause() }
+    if Window.is_visible() { keepsake.read_again() } else { pause() }
   }
 }

@@ -9,6 +9,11 @@ pub type Band = List<Rhythm>
   where it.size <= rattle_count
     and every index in 0..it.size { is_take_of(it[index], Rattle.all[index].rhythm()) }
 
+// Whether every creature of `part` is in `band`, and sings the same song there.
+pub fn includes(band: Band, part: Band) -> Bool {
+  part.size <= band.size and band[..part.size] == part
+}
+
 pub type Outcome = unjudged | missed | wound | tightened | held | swallowed
 
 // A solo names the rattle that has just been swallowed.

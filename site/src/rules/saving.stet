@@ -1,20 +1,18 @@
 // What a game may do to the saved band's code, which every tab shares.
 import ./band_code { decode, encode, every_band_reads_back }
-import ./game { Band }
+import ./game { Band, includes }
 
 pub fn record(edit code: Text, won: Band) {
   // No creature that was saved is lost or changed.
-  claim if decode(old code) is some(before) {
-    decode(code) is some(after) and has_every_song(after, before)
+  claim if decode(old code) is some(before) and decode(code) returns read_back {
+    read_back is some(after) and has_every_song(after, before)
   }
 
   // Short of that, the band that was won is saved.
-  claim if decode(old code) is some(before) and has_every_song(won, before) {
-    decode(code) == some(won)
-  }
+  claim if decode(old code) is some(before) and has_every_song(won, before) { code == encode(won) }
 
   proof every_band_reads_back(won)
-  if decode(code) is some(saved) and won.size >= saved.size { code = encode(won) }
+  if decode(code) is some(saved) and includes(won, saved) { code = encode(won) }
 }
 
 // The band is erased only if the player was looking at all of it.
@@ -23,7 +21,7 @@ pub fn erase(edit code: Text, shown: Band) {
     if has_every_song(shown, before) { code.is_empty() } else { code == old code }
   }
 
-  code.clear()
+  if decode(code) is some(saved) and includes(shown, saved) { code.clear() }
 }
 
 spec fn has_every_song(band: Band, part: Band) -> Bool {
