@@ -21,6 +21,13 @@ test "a reload keeps the creatures and their timing" {
   expect croaks[..5].map(at => at - croaks[0]) == [0, 650, 1310, 1880, 2560]
 }
 
+// Of the areas for text, only :unsent is written through to the disk.
+test "a creature is saved where a browser that's killed can't lose it" {
+  tab = start_game()
+  _ = tap_along(tab, mirror, [0; 16])
+  expect tab.stored(:unsent, "kudzu-band") == `"0.640.1280.1920"`
+}
+
 test "starting over asks first, and then the first rattle can be won again" {
   tab = open_saved_game(3)
   tab.click("Start creeping")
