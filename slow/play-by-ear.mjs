@@ -4,7 +4,7 @@
 import assert from "node:assert/strict"
 import { setTimeout as sleep } from "node:timers/promises"
 import { withPage } from "../test/chromium.mjs"
-import { firstPhrase, phraseMs, takes } from "../test/song.mjs"
+import { firstPhrase, phraseMs, savedCode, takes } from "../test/song.mjs"
 
 // This runs in the page, and listens in on whatever is connected to the speakers.
 function eavesdrop() {
@@ -68,7 +68,7 @@ await withPage(process.env.SITE ?? "site/tmp/site", async ({ send, evaluate, url
 
   await sleep(5 * phraseMs)
   assert.equal(await evaluate(`document.querySelector("h2").textContent`), "The bus is yours")
-  const sung = JSON.parse(await evaluate(`localStorage["kudzu-band"]`)).split(/[._]/).map(Number)
+  const sung = (await evaluate(`(${savedCode})()`)).split(/[._]/).map(Number)
   const error = Math.max(...takes.flat().map((onset, note) => Math.abs(sung[note] - onset)))
   const peak = await evaluate("ear.peak")
   console.log(`The band is within ${error} ms of the taps, and peaks at ${peak.toFixed(2)}.`)

@@ -6,7 +6,7 @@ import { test } from "node:test"
 import { setTimeout as sleep } from "node:timers/promises"
 import { withPage } from "./chromium.mjs"
 import { brightness, decibels, loudness, noteStarts } from "./ear.mjs"
-import { firstPhrase, phraseMs, rhythms, takes } from "./song.mjs"
+import { firstPhrase, phraseMs, rhythms, savedCode, takes } from "./song.mjs"
 import { openStudio } from "./studio.mjs"
 
 const latencyMs = 180
@@ -53,7 +53,7 @@ async function playWholeGame({ send, evaluate, url }) {
 
   const voices = []
   for (let index = 0; index < 23; index++) voices.push(await studio("voice", index))
-  const saved = await evaluate(`JSON.parse(localStorage["kudzu-band"] ?? '""')`)
+  const saved = await evaluate(`(${savedCode})()`)
   return { firstKnock, saved, output: await studio("output"), voices }
 }
 

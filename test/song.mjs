@@ -15,3 +15,9 @@ export const takes = rhythms.map(onsets => onsets.map((onset, note) => onset + w
 
 // There's a phrase of count-in. Then each rattle takes four phrases, and its solo two.
 export const firstPhrase = rattle => 1 + 6 * rattle
+
+// This runs in the page. Stet puts a prefix of its own on the key.
+export function savedCode() {
+  const key = Object.keys(localStorage).find(key => key.endsWith("/kudzu-band"))
+  return JSON.parse(localStorage[key] ?? '""')
+}

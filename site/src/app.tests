@@ -87,7 +87,7 @@ test "a phrase that's held across a pause is sung back in one piece" {
   tab.press("space")
   listen_to(mirror, 4)
   _ = tap_along(tab, mirror, [50, -70])
-  expect tab.stored(:local, "kudzu-band") == `"-30.650.1330.1850"`
+  expect tab.stored(:unsent, "kudzu-band") == `"-30.650.1330.1850"`
 }
 
 test "the bullfrog keeps its loop through a minute of fumbling" {

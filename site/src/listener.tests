@@ -102,7 +102,7 @@ pub fn open_game(address: Str = "/") -> BrowserTab {
 // Opens the page for someone who has already won the first creatures of `full_band`.
 pub fn open_saved_game(won: Int) -> BrowserTab {
   tab = open_game()
-  tab.store(:local, "kudzu-band", json.quote(full_band.split('_').list()[..won].join("_")))
+  tab.store(:unsent, "kudzu-band", json.quote(full_band.split('_').list()[..won].join("_")))
   tab.reload()
   tab
 }
