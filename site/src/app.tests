@@ -1,7 +1,8 @@
 import test_tabs { css }
 import ./listener {
-  FakeSpeaker, full_band, heading, heard, listen_for, listen_to, mirror, open_game, open_saved_game,
-  start_game, tap_along, times_of, volume_of, wait_for_heading,
+  FakeSpeaker, full_band, heading, heard, latency_ms, listen_for, listen_to, mirror, next_note,
+  open_game, open_saved_game, start_game, tap_along, times_of, volume_of, wait_for_heading,
+  wait_until,
 }
 import ./sound/speaker { Speaker }
 import ./rules/playhead { Reading }
@@ -88,6 +89,35 @@ test "a phrase that's held across a pause is sung back in one piece" {
   listen_to(mirror, 4)
   _ = tap_along(tab, mirror, [50, -70])
   expect tab.stored(:unsent, "kudzu-band") == `"-30.650.1330.1850"`
+}
+
+test "a tight rattle comes back for a count-in, and then it's silent again" {
+  set_time_limit(120s)
+  tab = start_game()
+  _ = tap_along(tab, mirror, [0; 13])
+  tab.press("escape")
+  tab.press("space")
+  for _ in 0..4 {
+    wait_until(next_note(mirror) - latency_ms)
+    expect heading(tab) == "Listen…" and volume_of(:mirror) == 42
+    listen_to(mirror, 1)
+  }
+
+  wait_until(next_note(mirror))
+  expect volume_of(:mirror) == 0
+}
+
+test "a pause just after a solo is counted in by the rattle, and not by the solo again" {
+  set_time_limit(120s)
+  tab = open_saved_game(3)
+  tab.click("Start creeping")
+  wait_for_heading(tab, "Tap along with the driver's fan")
+  _ = tap_along(tab, :rattle(:fan), [0; 2])
+  tab.press("escape")
+  listen_for(1s)
+  tab.press("space")
+  listen_to(:rattle(:fan), 1)
+  expect heading(tab) == "Listen…" and volume_of(:fan) == 79
 }
 
 test "the bullfrog keeps its loop through a minute of fumbling" {
