@@ -11,9 +11,6 @@ import ./sound/speaker { Speaker }
 // A key press can reach the page after a later frame has, so frames wait this long to count a miss.
 const input_grace_ms = 100
 
-// Faders move this far ahead of the song, so that a rattle's first note is at full volume.
-const fader_lead_ms = 150
-
 pub type Mode = waiting | playing | paused | no_sound
 
 pub data Tap { at: Int, is_hit: Bool }
@@ -110,7 +107,7 @@ fn song_time(reading: Reading, page_time: F64) -> Int {
 
 // Tells the speaker what's coming up.
 fn conduct(reading: Reading) {
-  coming = mix_at(@game, reading.written - @position.origin + fader_lead_ms, spotlight: @spotlight)
+  coming = @position.coming_mix(@game, reading, @spotlight)
   if @last_mix != some(coming) {
     Speaker.set_mix(coming)
     @last_mix = coming

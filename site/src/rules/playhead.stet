@@ -1,13 +1,18 @@
 // Three clocks meet here. A tap is stamped by the page's, a sound is started by the speaker's, and
 // the game is played on the song's, which stops for a pause. All three count milliseconds.
+import ./cast { Creature, Rattle }
 import ./game { Game }
 import ./lag { Lag }
-import ./rhythm { phrase_ms }
+import ./mix { Mix, mix_at }
+import ./rhythm { phrase_ms, step_ms }
 import ./score { Cue, Voice, belongs, cues_between }
 import ./tendril { window_ms }
 
 // Sounds are handed over this far ahead, so that a slow frame can't make one late.
 const lookahead_ms = 400
+
+// Faders move this far ahead of the song, so that a rattle's first note is at full volume.
+const fader_lead_ms = 150
 
 // One look at the speaker's clock. It has made its sound up to `written`, but that takes a while to
 // come out, and at the page's time `stamp` only `heard` had reached the ear.
@@ -63,6 +68,11 @@ pub fn Playhead.resume(edit self, game: Game, reading: Reading) {
 
   // Whatever was handed over before a brief pause gets to finish first.
   @origin = reading.written + lookahead_ms - @cued_until
+}
+
+// Where to put the faders now.
+pub fn Playhead.coming_mix(self, game: Game, reading: Reading, spotlight: Rattle?) -> Mix {
+  mix_at(game, reading.written - @origin + fader_lead_ms, spotlight: spotlight)
 }
 
 // The cues to hand over now, with their times on the speaker's clock.
@@ -131,6 +141,27 @@ pub proof fn a_pause_costs_nothing(
 ) {
   claim if game.tendril is some(tendril) {
     resumed(paused, game, reading).song_time(reading, page_time, lag) + phrase_ms <= tendril.due
+  }
+}
+
+// Once a rattle is under way, it stands out for every note of a count-in, however tight the
+// tendril.
+pub proof fn the_count_in_can_be_heard(
+  paused: Playhead,
+  game: Game,
+  at_resume: Reading,
+  later: Reading,
+  other: Rattle,
+  creature: Creature,
+) {
+  spec playhead = resumed(paused, game, at_resume)
+  spec mix = playhead.coming_mix(game, later, none)
+  spec lead = game.band.size
+  claim if game.tendril is some(tendril)
+      and (lead == 0 or any note in game.solo_ends..tendril.due { tendril.rhythm.sounds_at(note) })
+      and later.written - playhead.origin <= tendril.due - step_ms {
+    mix.rattles[lead].volume > mix.creatures[Int(creature)].volume
+      and (Int(other) == lead or mix.rattles[lead].volume >= 3 * mix.rattles[Int(other)].volume)
   }
 }
 
