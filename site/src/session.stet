@@ -31,7 +31,7 @@ var position = Playhead()
 var last_mix: Mix? = none
 
 pub live stage = @game.stage(@now)
-pub live levels = mix_at(@game, @now)
+pub live levels = mix_at(@game, @now, is_counting_in: @is_counting_in)
 pub live is_counting_in = @now < @position.judged_from
 
 // Returns false if there's no sound to be had.

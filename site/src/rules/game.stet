@@ -54,7 +54,8 @@ pub fn Game.rattle(self) -> Rattle? { Rattle.all.get(@band.size) }
 
 pub fn Game.stage(self, now: Int) -> Stage {
   // The mix's claims are about the stage, so this ties it to the tendril that's judging the taps.
-  claim if @tendril is some(tendril) and (@band.is_empty() or now >= @solo_ends) {
+  claim if @tendril is some(tendril)
+      and (@band.is_empty() or now >= @solo_ends or tendril.is_past_a_note(@solo_ends)) {
     result is :winding(lead) | :holding(lead)
       and Int(lead) == @band.size
       and (result is :holding(_)) == tendril.is_tight()
@@ -62,7 +63,12 @@ pub fn Game.stage(self, now: Int) -> Stage {
     result is :solo(_) | :horn | :party
   }
 
-  if now < @solo_ends and not @band.is_empty() { return :solo(Rattle.all[@band.size - 1]) }
+  // A count-in may go back to before the end of a solo, which doesn't then start again.
+  has_moved_on = @tendril is some(next) and next.is_past_a_note(@solo_ends)
+  if now < @solo_ends and not @band.is_empty() and not has_moved_on {
+    return :solo(Rattle.all[@band.size - 1])
+  }
+
   has_tooted = now >= @solo_ends.saturating_add(horn_ms)
   tendril = @tendril else return if has_tooted { :party } else { :horn }
   rattle = Rattle.all[@band.size]

@@ -14,9 +14,14 @@ pub data Level { volume: Int, muffling: Int }
 pub data Mix { rattles: List<Level>, creatures: List<Level> }
 
 // At the party, the player may put the spotlight on one rattle's creature.
-pub fn mix_at(game: Game, now: Int, spotlight: Rattle? = none) -> Mix {
+pub fn mix_at(
+  game: Game,
+  now: Int,
+  spotlight: Rattle? = none,
+  is_counting_in: Bool = false,
+) -> Mix {
   Mix {
-    rattles: Rattle.all.map(rattle => rattle_level(game, rattle, now)),
+    rattles: Rattle.all.map(rattle => rattle_level(game, rattle, now, is_counting_in)),
     creatures: Creature.all.map(creature => creature_level(game, creature, now, spotlight)),
   }
 }
@@ -26,11 +31,11 @@ pub fn is_in_earshot(game: Game, rattle: Rattle) -> Bool {
   game.band.size <= Int(rattle) < max(outside_count, game.band.size + 2)
 }
 
-fn rattle_level(game: Game, rattle: Rattle, now: Int) -> Level {
+fn rattle_level(game: Game, rattle: Rattle, now: Int, is_counting_in: Bool) -> Level {
   silent = Level { volume: 0, muffling: 100 }
   if not is_in_earshot(game, rattle) { return silent }
   match game.stage(now) {
-    :holding(lead) if lead == rattle => silent
+    :holding(lead) if lead == rattle and not is_counting_in => silent
     :winding(lead) | :holding(lead) => {
       grip = game.grip(lead)
       volume = lead.loudness * (100 - most_damping * grip / 100) / 100
@@ -61,16 +66,20 @@ pub proof fn the_lead_stands_out(
   game: Game,
   now: Int,
   spotlight: Rattle?,
+  is_counting_in: Bool,
   other: Rattle,
   creature: Creature,
 ) {
-  spec mix = mix_at(game, now, spotlight: spotlight)
+  spec mix = mix_at(game, now, spotlight: spotlight, is_counting_in: is_counting_in)
   claim if game.stage(now) is :winding(lead) {
     mix.rattles[Int(lead)].volume > mix.creatures[Int(creature)].volume
       and (other == lead or mix.rattles[Int(lead)].volume >= 3 * mix.rattles[Int(other)].volume)
   }
 
-  claim if game.stage(now) is :holding(lead) { mix.rattles[Int(lead)].volume == 0 }
+  claim if game.stage(now) is :holding(lead) and not is_counting_in {
+    mix.rattles[Int(lead)].volume == 0
+  }
+
   claim if Int(other) < game.band.size { mix.rattles[Int(other)].volume == 0 }
   claim mix.creatures[Int(creature)].volume >= 15
 }

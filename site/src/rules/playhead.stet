@@ -72,7 +72,14 @@ pub fn Playhead.resume(edit self, game: Game, reading: Reading) {
 
 // Where to put the faders now.
 pub fn Playhead.coming_mix(self, game: Game, reading: Reading, spotlight: Rattle?) -> Mix {
-  mix_at(game, reading.written - @origin + fader_lead_ms, spotlight: spotlight)
+  // A count-in doesn't give away a note that's to be played from memory.
+  spec written = reading.written - @origin
+  claim if written >= @judged_from and game.stage(written) is :holding(lead) {
+    result.rattles[Int(lead)].volume == 0
+  }
+
+  soon = reading.written - @origin + fader_lead_ms
+  mix_at(game, soon, spotlight: spotlight, is_counting_in: soon < @judged_from + window_ms)
 }
 
 // The cues to hand over now, with their times on the speaker's clock.

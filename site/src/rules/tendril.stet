@@ -36,6 +36,13 @@ pub fn Tendril.is_tight(self) -> Bool { @turns == @most_turns() }
 
 pub fn Tendril.has_held_a_phrase(self) -> Bool { @held.size == @rhythm.onsets.size }
 
+// Whether any note at or after `since` has been hit or missed.
+pub fn Tendril.is_past_a_note(self, since: Int) -> Bool {
+  claim result == (any time in since..@due { @rhythm.sounds_at(time) })
+
+  @rhythm.next_note(since) < @due
+}
+
 // Returns true if the tap hits the note that's due.
 pub fn Tendril.tap(edit self, at: Int) -> Bool {
   proved require not @has_held_a_phrase()
