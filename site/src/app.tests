@@ -120,6 +120,21 @@ test "a pause just after a solo is counted in by the rattle, and not by the solo
   expect heading(tab) == "Listen…" and volume_of(:fan) == 79
 }
 
+test "a late tap on a count-in's last note isn't taken for the note that's due" {
+  set_time_limit(120s)
+  tab = open_saved_game(6)
+  tab.click("Start creeping")
+  wait_for_heading(tab, "Tap along with the swinging buckle")
+
+  // The pause comes between the buckle's two notes that are a step apart.
+  _ = tap_along(tab, :rattle(:buckle), [60; 7])
+  tab.press("escape")
+  listen_for(1s)
+  tab.press("space")
+  _ = tap_along(tab, :rattle(:buckle), [60; 7])
+  expect times_of(:effect(:slip)).is_empty() and tab.count(css(".turn.done")) == 8
+}
+
 test "the bullfrog keeps its loop through a minute of fumbling" {
   set_time_limit(120s)
   tab = start_game()
