@@ -1,7 +1,7 @@
 // The game as it's being played. This joins the rules to the speaker and to the passing frames.
 import ./keepsake
 import ./rules/cast { Rattle }
-import ./rules/game { Band, Game, Outcome, includes }
+import ./rules/game { Band, Game, includes }
 import ./rules/mix { Mix, mix_at }
 import ./rules/playhead { Playhead, Reading }
 import ./rules/rhythm { phrase_ms }
@@ -81,7 +81,7 @@ pub fn tap(page_time: F64) {
   if @mode != :playing or not wake_speaker() { return }
   reading = Speaker.read_clock()
   at = song_time(reading, page_time)
-  outcome = if at < @position.judged_from { Outcome.unjudged } else { @game.tap(at) }
+  outcome = @position.judge(edit @game, at)
   (effect, pitch) = answer_to(outcome, @game)
   Speaker.play(Cue { voice: :effect(effect), at: reading.written, pitch })
   conduct(reading)

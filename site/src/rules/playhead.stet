@@ -1,7 +1,7 @@
 // Three clocks meet here. A tap is stamped by the page's, a sound is started by the speaker's, and
 // the game is played on the song's, which stops for a pause. All three count milliseconds.
 import ./cast { Creature, Rattle }
-import ./game { Game }
+import ./game { Game, Outcome }
 import ./lag { Lag }
 import ./mix { Mix, mix_at }
 import ./rhythm { phrase_ms, step_ms }
@@ -68,6 +68,11 @@ pub fn Playhead.resume(edit self, game: Game, reading: Reading) {
 
   // Whatever was handed over before a brief pause gets to finish first.
   @origin = reading.written + lookahead_ms - @cued_until
+}
+
+// Passes a tap on to the game, unless it's part of a count-in.
+pub fn Playhead.judge(self, edit game: Game, at: Int) -> Outcome {
+  if at < @judged_from { :unjudged } else { game.tap(at) }
 }
 
 // Where to put the faders now.

@@ -1,5 +1,7 @@
 import ./players { game_after, hit }
 
+type Wobble = Int where -120 <= it <= 120
+
 fn reading_at(written: Int) -> Reading { Reading { written, heard: written - 200, stamp: 5000 } }
 
 test "a tap is placed by what had reached the ear" {
@@ -22,6 +24,25 @@ test "however often it's paused, the song resumes a phrase before the note that'
     playhead.resume(game, reading_at(written))
     expect playhead.advance(reading_at(written + 150)) == (1280, 1430)
     expect playhead.judged_from == 3720
+  }
+}
+
+test "wherever a pause falls, tapping along with the count-in leaves the game as it would have been" (
+  wobbles: [Wobble; 8],
+) {
+  var game = Game([], 0)
+  while game.tendril is not none {
+    tendril = copy game.tendril else panic("there's a rattle left")
+    var paused = copy game, playhead = Playhead()
+    playhead.resume(paused, reading_at(0))
+    var note = tendril.due - phrase_ms
+    for wobble in wobbles[1..=tendril.rhythm.onsets.size] {
+      expect playhead.judge(edit paused, note + wobble) == :unjudged
+      note = tendril.rhythm.next_note(note + 1)
+    }
+
+    expect playhead.judge(edit paused, note + wobbles[0]) == hit(edit game, late: wobbles[0])
+    expect paused == game
   }
 }
 
