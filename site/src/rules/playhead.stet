@@ -36,6 +36,8 @@ pub type Playhead {
   pub readonly cued_until: Int = 0,
   // Until this time the player is being counted in, and their taps are free.
   pub readonly judged_from: Int = 0,
+  // The count-in's last note, until it's been tapped.
+  last_free_note: Int? = none,
 }
 
 pub fn Playhead.new() -> Playhead { Playhead {} }
@@ -64,6 +66,7 @@ pub fn Playhead.resume(edit self, game: Game, reading: Reading) {
   if game.tendril is some(tendril) {
     @cued_until = min(@cued_until, tendril.due - phrase_ms)
     @judged_from = tendril.due - window_ms
+    @last_free_note = tendril.rhythm.previous_note(tendril.due)
   }
 
   // Whatever was handed over before a brief pause gets to finish first.
@@ -71,7 +74,14 @@ pub fn Playhead.resume(edit self, game: Game, reading: Reading) {
 }
 
 // Passes a tap on to the game, unless it's part of a count-in.
-pub fn Playhead.judge(self, edit game: Game, at: Int) -> Outcome {
+pub fn Playhead.judge(edit self, edit game: Game, at: Int) -> Outcome {
+  // As in the game, a tap that's near two notes is for the earlier one, if that's still to be
+  // played.
+  if @last_free_note is some(note) and (at - note).abs() <= window_ms {
+    @last_free_note = none
+    return :unjudged
+  }
+
   if at < @judged_from { :unjudged } else { game.tap(at) }
 }
 

@@ -98,6 +98,9 @@ pub fn Rhythm.since_note(self, now: Int) -> Int {
   age
 }
 
+// The time of the last note before `time`.
+pub fn Rhythm.previous_note(self, time: Int) -> Int { time - 1 - @since_note(time - 1) }
+
 // The notes from `from` up to, but not including, `to`.
 pub fn Rhythm.notes_between(self, from: Int, to: Int) -> List<Note> {
   require to - from <= phrase_ms
