@@ -1,8 +1,8 @@
 import test_tabs { css }
 import ./listener {
   FakeSpeaker, full_band, heading, heard, latency_ms, listen_for, listen_to, mirror, next_note,
-  open_game, open_saved_game, start_game, tap_along, times_of, volume_of, wait_for_heading,
-  wait_until,
+  open_game, open_saved_game, stall_for, start_game, tap_along, times_of, volume_of,
+  wait_for_heading, wait_until,
 }
 import ./sound/speaker { Speaker }
 import ./rules/playhead { Reading }
@@ -133,6 +133,28 @@ test "a late tap on a count-in's last note isn't taken for the note that's due" 
   tab.press("space")
   _ = tap_along(tab, :rattle(:buckle), [60; 7])
   expect times_of(:effect(:slip)).is_empty() and tab.count(css(".turn.done")) == 8
+}
+
+test "a page that stalls costs no turns, and counts the player in again" {
+  set_time_limit(120s)
+  tab = start_game()
+  _ = tap_along(tab, mirror, [0; 10])
+  stall_for(5s)
+  if each(true, false) { tab.press("space") }
+  listen_to(mirror, 4)
+  expect tab.count(css(".turn.done")) == 10 and heading(tab) == "Listen…"
+  _ = tap_along(tab, mirror, [0; 6])
+  expect heading(tab) == "Swallowed!"
+}
+
+test "the horn still toots if the page stalls when it's due" {
+  set_time_limit(120s)
+  tab = open_saved_game(8)
+  tab.click("Strike up the band")
+  listen_for(7s)
+  stall_for(2s)
+  wait_for_heading(tab, "The bus is yours")
+  expect times_of(:effect(:horn)).size == 1
 }
 
 test "the bullfrog keeps its loop through a minute of fumbling" {

@@ -18,6 +18,11 @@ pub const full_band = "-20.650.1300.1950_600.930.1900_320.960.1600.2240_10.500.1
   + "_-60.480.990.1650.2000_300.850.1290.1700.2100_30.500.700.1100.1400.1800"
   + "_0.350.470.760.1500.1790.2200"
 
+// Nothing provides this. Its calls are the record of what a test has done to the fake speaker.
+port Mishap {
+  move_clock(ms: Int)
+}
+
 pub data FakeSpeaker {}
 
 pub FakeSpeaker is Speaker {
@@ -36,7 +41,7 @@ pub FakeSpeaker is Speaker {
 fn page_time() -> Int { Clock.now().ms() - 1_803_891_600_000 }
 
 // The time on the speaker's clock that's reaching the ear.
-pub fn heard() -> Int { page_time() + 12_345 }
+pub fn heard() -> Int { page_time() + 12_345 + Mishap.move_clock.calls.sum(call => call.args.ms) }
 
 pub fn times_of(voice: Voice) -> List<Int> {
   cues = Speaker.play.calls.map(call => call.args.cue)
@@ -56,6 +61,9 @@ pub fn wait_until(time: Int) {
 }
 
 pub fn listen_for(time: Duration) { wait_until(heard() + time.ms()) }
+
+// To the page, it's as if no frame had come in all this time.
+pub fn stall_for(time: Duration) { Mishap.move_clock(time.ms()) }
 
 // Waits until a voice's next note is on its way, and returns when it will be heard.
 pub fn next_note(voice: Voice) -> Int {
