@@ -44,7 +44,7 @@ pub fn play() {
   if not wake_speaker() { return }
   reading = Speaker.read_clock()
   @position.resume(@game, reading)
-  @now = song_time(reading, F64(reading.stamp))
+  @now = follow_song(reading, F64(reading.stamp))
   @recent_taps = []
   @mode = :playing
 }
@@ -80,7 +80,7 @@ pub fn tap(page_time: F64) {
 
   if @mode != :playing or not wake_speaker() { return }
   reading = Speaker.read_clock()
-  at = song_time(reading, page_time)
+  at = follow_song(reading, page_time)
   outcome = @position.judge(edit @game, at)
   (effect, pitch) = answer_to(outcome, @game)
   Speaker.play(Cue { voice: :effect(effect), at: reading.written, pitch })
@@ -101,8 +101,8 @@ fn remember(latest: Tap) {
   @recent_taps.push(latest)
 }
 
-fn song_time(reading: Reading, page_time: F64) -> Int {
-  @position.song_time(reading, page_time.round().to_int_clamped(), keepsake.lag_ms)
+fn follow_song(reading: Reading, page_time: F64) -> Int {
+  @position.follow(@game, reading, page_time.round().to_int_clamped(), keepsake.lag_ms)
 }
 
 // Tells the speaker what's coming up.
@@ -122,7 +122,7 @@ task keep_time {
   loop {
     frame_time = await Window.next_frame()
     reading = Speaker.read_clock()
-    @now = song_time(reading, frame_time)
+    @now = follow_song(reading, frame_time)
     @game.pass_time(@now - input_grace_ms)
     conduct(reading)
   }

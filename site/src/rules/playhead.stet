@@ -42,8 +42,29 @@ pub type Playhead {
 
 pub fn Playhead.new() -> Playhead { Playhead {} }
 
-// The time in the song that the player was hearing, at a given time on the page's clock.
-pub fn Playhead.song_time(self, reading: Reading, page_time: Int, lag: Lag) -> Int {
+// Keeps up with the speaker, and returns the time in the song that the player was hearing at a
+// given time on the page's clock.
+pub fn Playhead.follow(edit self, game: Game, reading: Reading, page_time: Int, lag: Lag) -> Int {
+  claim result == @song_time(reading, page_time, lag)
+
+  // The song never gets past a sound that must be heard, unless that has been handed over.
+  claim not @would_lose_a_sound(game, reading) and @cued_until <= old @cued_until
+
+  // Short of that, it keeps its beat.
+  claim (old self).would_lose_a_sound(game, reading) or identical(self, old self)
+
+  @song_time(reading, page_time, lag)
+}
+
+// Whether it's too late to hand over the horn, or a note that the player will be judged against.
+spec fn Playhead.would_lose_a_sound(self, game: Game, reading: Reading) -> Bool {
+  any time in @cued_until..(reading.written - @origin) {
+    belongs(game, :effect(:horn), time)
+      or (game.tendril is some(tendril) and time >= tendril.due and tendril.rhythm.sounds_at(time))
+  }
+}
+
+fn Playhead.song_time(self, reading: Reading, page_time: Int, lag: Lag) -> Int {
   reading.heard_at(page_time) - lag - @origin
 }
 
