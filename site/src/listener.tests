@@ -41,7 +41,9 @@ pub FakeSpeaker is Speaker {
 fn page_time() -> Int { Clock.now().ms() - 1_803_891_600_000 }
 
 // The time on the speaker's clock that's reaching the ear.
-pub fn heard() -> Int { page_time() + 12_345 + Mishap.move_clock.calls.sum(call => call.args.ms) }
+pub fn heard() -> Int {
+  page_time() + 12_345 + Mishap.move_clock.calls.sum(call => call.args.ms)
+}
 
 pub fn times_of(voice: Voice) -> List<Int> {
   cues = Speaker.play.calls.map(call => call.args.cue)

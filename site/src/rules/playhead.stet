@@ -53,6 +53,14 @@ pub fn Playhead.follow(edit self, game: Game, reading: Reading, page_time: Int, 
   // Short of that, it keeps its beat.
   claim (old self).would_lose_a_sound(game, reading) or identical(self, old self)
 
+  // If the page has stalled past such a sound, that counts as a pause.
+  next_needed = match game.tendril {
+    some(tendril) => tendril.rhythm.next_note(max(tendril.due, @cued_until))
+    none => game.solo_ends
+  }
+
+  prove game.tendril is not none or belongs(game, :effect(:horn), next_needed)
+  if @cued_until <= next_needed < reading.written - @origin { @resume(game, reading) }
   @song_time(reading, page_time, lag)
 }
 
