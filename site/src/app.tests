@@ -1,7 +1,7 @@
-import test_tabs { css }
+import test_tabs { css, wait }
 import ./listener {
-  FakeSpeaker, full_band, heading, heard, latency_ms, listen_for, listen_to, mirror, next_note,
-  open_game, open_saved_game, stall_for, start_game, tap_along, times_of, volume_of,
+  FakeSpeaker, full_band, heading, heard, interrupt, latency_ms, listen_for, listen_to, mirror,
+  next_note, open_game, open_saved_game, stall_for, start_game, tap_along, times_of, volume_of,
   wait_for_heading, wait_until,
 }
 import ./sound/speaker { Speaker }
@@ -144,6 +144,19 @@ test "a page that stalls costs no turns, and counts the player in again" {
   listen_to(mirror, 4)
   expect tab.count(css(".turn.done")) == 10 and heading(tab) == "Listen…"
   _ = tap_along(tab, mirror, [0; 6])
+  expect heading(tab) == "Swallowed!"
+}
+
+test "the tap that brings the sound back after a call isn't a miss, and there's a count-in" {
+  set_time_limit(120s)
+  tab = start_game()
+  _ = tap_along(tab, mirror, [0; 14])
+  interrupt()
+  wait(3s)
+  tab.press("space")
+  expect times_of(:effect(:slip)).is_empty()
+  listen_to(mirror, 4)
+  _ = tap_along(tab, mirror, [0; 2])
   expect heading(tab) == "Swallowed!"
 }
 

@@ -21,15 +21,23 @@ pub const full_band = "-20.650.1300.1950_600.930.1900_320.960.1600.2240_10.500.1
 // Nothing provides this. Its calls are the record of what a test has done to the fake speaker.
 port Mishap {
   move_clock(ms: Int)
+  set_stopped(since: Int?)
 }
 
 pub data FakeSpeaker {}
 
 pub FakeSpeaker is Speaker {
-  fn wake(self) -> Bool { true }
+  fn wake(self) -> Bool {
+    if stopped_since() is some(since) {
+      Mishap.move_clock(since - page_time())
+      Mishap.set_stopped(none)
+    }
+
+    true
+  }
 
   fn read_clock(self) -> Reading {
-    Reading { written: heard() + latency_ms, heard: heard() - 7, stamp: page_time() - 7 }
+    Reading { written: heard() + latency_ms, heard: heard() - 7, stamp: last_run() - 7 }
   }
 
   fn play(self, _cue: Cue) {}
@@ -40,9 +48,14 @@ pub FakeSpeaker is Speaker {
 // A page test's clock starts at 09:00 on 2027-03-01, and its events are stamped from then.
 fn page_time() -> Int { Clock.now().ms() - 1_803_891_600_000 }
 
+fn stopped_since() -> Int? { (try Mishap.set_stopped.calls.last()).args.since }
+
+// The page's time when the speaker was last running.
+fn last_run() -> Int { stopped_since() else page_time() }
+
 // The time on the speaker's clock that's reaching the ear.
 pub fn heard() -> Int {
-  page_time() + 12_345 + Mishap.move_clock.calls.sum(call => call.args.ms)
+  last_run() + 12_345 + Mishap.move_clock.calls.sum(call => call.args.ms)
 }
 
 pub fn times_of(voice: Voice) -> List<Int> {
@@ -66,6 +79,9 @@ pub fn listen_for(time: Duration) { wait_until(heard() + time.ms()) }
 
 // To the page, it's as if no frame had come in all this time.
 pub fn stall_for(time: Duration) { Mishap.move_clock(time.ms()) }
+
+// Stops the sound and its clock until the page wakes them, as a phone does when a call comes.
+pub fn interrupt() { Mishap.set_stopped(page_time()) }
 
 // Waits until a voice's next note is on its way, and returns when it will be heard.
 pub fn next_note(voice: Voice) -> Int {

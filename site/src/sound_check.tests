@@ -1,6 +1,6 @@
-import test_tabs { css }
+import test_tabs { css, wait }
 import ./listener {
-  FakeSpeaker, heading, listen_to, mirror, open_game, start_game, tap_along, times_of,
+  FakeSpeaker, heading, interrupt, listen_to, mirror, open_game, start_game, tap_along, times_of,
 }
 import ./sound/speaker { Speaker }
 
@@ -37,4 +37,21 @@ test "a sound check that's abandoned changes nothing, and the game carries on" {
   listen_to(mirror, 4)
   _ = tap_along(tab, mirror, [0])
   expect tab.count(css(".turn.done")) == 4 and times_of(:effect(:knock)) == knocks
+}
+
+test "a sound check doesn't measure taps against a speaker that has stopped" {
+  tab = open_game()
+  tab.click("Sound check")
+  interrupt()
+  for _ in 0..8 {
+    wait(300ms)
+    tab.press("space")
+  }
+
+  expect tab.stored(:local, "kudzu-lag") is none
+
+  // The first tap brought the knock back.
+  expect tab.is_visible("7 of 8 taps")
+  _ = tap_along(tab, :effect(:knock), [250; 8])
+  expect tab.stored(:local, "kudzu-lag") == "250"
 }
