@@ -37,7 +37,12 @@ pub FakeSpeaker is Speaker {
   }
 
   fn read_clock(self) -> Reading {
-    Reading { written: heard() + latency_ms, heard: heard() - 7, stamp: last_run() - 7 }
+    Reading {
+      written: heard() + latency_ms,
+      heard: heard() - 7,
+      stamp: last_run() - 7,
+      is_running: stopped_since() is none,
+    }
   }
 
   fn play(self, _cue: Cue) {}

@@ -15,8 +15,9 @@ const lookahead_ms = 400
 const fader_lead_ms = 150
 
 // One look at the speaker's clock. It has made its sound up to `written`, but that takes a while to
-// come out, and at the page's time `stamp` only `heard` had reached the ear.
-pub data Reading { written: Int, heard: Int, stamp: Int }
+// come out, and at the page's time `stamp` only `heard` had reached the ear. A browser may stop the
+// sound and its clock, as a phone does for a call.
+pub data Reading { written: Int, heard: Int, stamp: Int, is_running: Bool }
 
 // What was reaching the ear at a given time on the page's clock.
 pub fn Reading.heard_at(self, page_time: Int) -> Int {
@@ -50,8 +51,15 @@ pub fn Playhead.follow(edit self, game: Game, reading: Reading, page_time: Int, 
   // The song never gets past a sound that must be heard, unless that has been handed over.
   claim not @would_lose_a_sound(game, reading) and @cued_until <= old @cued_until
 
-  // Short of that, it keeps its beat.
-  claim (old self).would_lose_a_sound(game, reading) or identical(self, old self)
+  // While the sound has stopped, taps are free, and a whole count-in is still to come.
+  claim if not reading.is_running and game.tendril is some(tendril) {
+    result < @judged_from and result + phrase_ms <= tendril.due
+  }
+
+  // Short of those, it keeps its beat.
+  claim if reading.is_running and not (old self).would_lose_a_sound(game, reading) {
+    identical(self, old self)
+  }
 
   // If the page has stalled past such a sound, that counts as a pause.
   next_needed = match game.tendril {

@@ -2,7 +2,9 @@ import ./players { game_after, hit }
 
 type Wobble = Int where -120 <= it <= 120
 
-fn reading_at(written: Int) -> Reading { Reading { written, heard: written - 200, stamp: 5000 } }
+fn reading_at(written: Int) -> Reading {
+  Reading { written, heard: written - 200, stamp: 5000, is_running: true }
+}
 
 test "a tap is placed by what had reached the ear" {
   heard = [4950, 5000, 5030, 99_000].map(page_time => reading_at(1000).heard_at(page_time))

@@ -58,6 +58,7 @@ fn reading_of(context: AudioContext) -> Reading {
     written: milliseconds(context.current_time),
     heard: milliseconds(heard - limiter_delay),
     stamp: stamp.round().to_int_clamped(),
+    is_running: context.state == :running,
   }
 }
 
