@@ -26,6 +26,11 @@ pub view SoundCheck(on.close) {
   fn tap(page_time: F64) {
     if @measured is not none { return }
     reading = Speaker.read_clock()
+    if not reading.is_running {
+      _ = Speaker.wake()
+      return
+    }
+
     @lags.push(lag_of(reading.heard_at(page_time.round().to_int_clamped())))
     if @measured is some(measured) {
       keepsake.save_lag(measured)

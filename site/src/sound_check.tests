@@ -52,6 +52,7 @@ test "a sound check doesn't measure taps against a speaker that has stopped" {
 
   // The first tap brought the knock back.
   expect tab.is_visible("7 of 8 taps")
+  tab.click("Reset")
   _ = tap_along(tab, :effect(:knock), [250; 8])
   expect tab.stored(:local, "kudzu-lag") == "250"
 }

@@ -44,7 +44,8 @@ pub type Playhead {
 pub fn Playhead.new() -> Playhead { Playhead {} }
 
 // Keeps up with the speaker, and returns the time in the song that the player was hearing at a
-// given time on the page's clock.
+// given time on the page's clock. If the page has stalled or the sound has stopped, that may count
+// as a pause.
 pub fn Playhead.follow(edit self, game: Game, reading: Reading, page_time: Int, lag: Lag) -> Int {
   claim result == @song_time(reading, page_time, lag)
 
@@ -61,14 +62,14 @@ pub fn Playhead.follow(edit self, game: Game, reading: Reading, page_time: Int, 
     identical(self, old self)
   }
 
-  // If the page has stalled past such a sound, that counts as a pause.
   next_needed = match game.tendril {
     some(tendril) => tendril.rhythm.next_note(max(tendril.due, @cued_until))
     none => game.solo_ends
   }
 
   prove game.tendril is not none or belongs(game, :effect(:horn), next_needed)
-  if @cued_until <= next_needed < reading.written - @origin { @resume(game, reading) }
+  has_stalled = @cued_until <= next_needed < reading.written - @origin
+  if has_stalled or not reading.is_running { @resume(game, reading) }
   @song_time(reading, page_time, lag)
 }
 
