@@ -24,6 +24,16 @@ test "the mirror is muffled, held from memory and swallowed, and the bullfrog si
     == taps.map(at => at + 2560) + taps.map(at => at + 5120)
 }
 
+test "a creature sings its first note, even if that comes hard on the swallow" {
+  set_time_limit(120s)
+  tab = open_saved_game(3)
+  tab.click("Start creeping")
+  wait_for_heading(tab, "Tap along with the driver's fan")
+  taps = tap_along(tab, :rattle(:fan), [0; 20])
+  listen_for(3s)
+  expect times_of(:creature(:green_frog))[..5] == taps[15..].map(at => at + 2560)
+}
+
 test "a miss from memory brings the rattle back" {
   tab = start_game()
   _ = tap_along(tab, mirror, [0; 15])
