@@ -93,9 +93,9 @@ test("taps are timed by what was heard, to within the clocks' rounding", () => {
 
 test("each creature sings at the times that were tapped, for the rest of the game", () => {
   for (const [index, creature] of creatures.entries()) {
-    const first = firstPhrase(index) + 5
+    const first = firstPhrase(index) + 4
     assertPlays(creature, takes[index], startOf(first), pausePhrase - first, `creature ${index}`)
-    assert.deepEqual(noteStarts(creature, 0, startOf(first - 1) - 100), [])
+    assert.deepEqual(noteStarts(creature, 0, startOf(first) - 100), [])
   }
 })
 
