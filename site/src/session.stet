@@ -84,6 +84,12 @@ pub fn tap(page_time: F64) {
   outcome = @position.judge(edit @game, at)
   (effect, pitch) = answer_to(outcome, @game)
   Speaker.play(Cue { voice: :effect(effect), at: reading.written, pitch })
+
+  // This has to come before `conduct` moves the playhead on, or a note could be cued twice.
+  if outcome == :swallowed {
+    for cue in @position.entrance_cues(@game, reading) { Speaker.play(cue) }
+  }
+
   conduct(reading)
   if outcome != :unjudged { remember(Tap { at, is_hit: outcome != :missed }) }
   if outcome == :swallowed {

@@ -5,7 +5,7 @@ import ./game { Game, Outcome }
 import ./lag { Lag }
 import ./mix { Mix, mix_at }
 import ./rhythm { phrase_ms, step_ms }
-import ./score { Cue, Voice, belongs, cues_between }
+import ./score { Cue, Voice, belongs, creature_cues, cues_between }
 import ./tendril { window_ms }
 
 // Sounds are handed over this far ahead, so that a slow frame can't make one late.
@@ -156,6 +156,27 @@ pub fn Playhead.next_cues(edit self, game: Game, reading: Reading) -> List<Cue> 
 
   (start, end) = @advance(reading)
   cues_between(game, start, end).map(cue => Cue { ..cue, at: cue.at + @origin })
+}
+
+// The notes of a creature that has just been won, in the stretch that was handed over without it.
+pub fn Playhead.entrance_cues(self, game: Game, reading: Reading) -> List<Cue> {
+  require not game.band.is_empty()
+
+  spec newest = Voice.creature(Creature.all[game.band.size - 1])
+  claim every cue in result {
+    reading.written <= cue.at < @cued_until + @origin
+      and cue.voice == newest
+      and belongs(game, newest, cue.at - @origin)
+  }
+
+  claim every time in (reading.written - @origin)..@cued_until {
+    if belongs(game, newest, time) {
+      any cue in result { cue.at == time + @origin }
+    }
+  }
+
+  creature_cues(game, Creature.all[game.band.size - 1], reading.written - @origin, @cued_until)
+    .map(cue => Cue { ..cue, at: cue.at + @origin })
 }
 
 // The next stretch of the song to hand to the speaker.

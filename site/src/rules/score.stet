@@ -66,7 +66,7 @@ fn rattle_cues(game: Game, rattle: Rattle, from: Int, to: Int) -> List<Cue> {
   rattle.rhythm().notes_between(from, to).map(note => Cue { voice: :rattle(rattle), at: note.at })
 }
 
-fn creature_cues(game: Game, creature: Creature, from: Int, to: Int) -> List<Cue> {
+pub fn creature_cues(game: Game, creature: Creature, from: Int, to: Int) -> List<Cue> {
   claim has_every_note(result, game, :creature(creature), from, to)
 
   song = game.band.get(Int(creature)) else return []
