@@ -115,6 +115,8 @@ pub fn tap_along(tab: BrowserTab, voice: Voice, lates: [Int]) -> List<Int> {
 
 pub fn heading(tab: BrowserTab) -> Text { tab.texts(css(".caption h2")).join("") }
 
+pub fn turns(tab: BrowserTab) -> Int { tab.count(css(".turn.done")) }
+
 pub fn wait_for_heading(tab: BrowserTab, text: Str) {
   for _ in 0..60 {
     if heading(tab) == text { return }

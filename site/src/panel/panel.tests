@@ -14,17 +14,17 @@ test "the strip puts each tap where it fell, and hides the notes that are to be 
   expect tab.count(css(`.hit[transform="translate(40)"], .hit[transform="translate(170)"]`)) == 2
   expect tab.attribute(css(".miss"), "transform") == "translate(400)"
 
-  // The late tap cost one turn for the note that went by, and one for itself.
-  expect tab.count(css(".turn")) == 12 and tab.count(css(".turn.done")) == 0
+  // The late tap and the note that went by cost one turn between them.
+  expect tab.count(css(".turn")) == 12 and tab.count(css(".turn.done")) == 1
   _ = tap_along(tab, mirror, [0; 5])
-  expect tab.count(css(".turn.done")) == 5
-  _ = tap_along(tab, mirror, [0; 10])
+  expect tab.count(css(".turn.done")) == 6
+  _ = tap_along(tab, mirror, [0; 9])
   expect tab.count(css(".ring")) == 0 and tab.count(css(".berry.done")) == 3
   expect tab.attribute(css(".tightness"), "aria-valuenow") == "15"
 
   // In the solo it shows the phrase that was kept.
   _ = tap_along(tab, mirror, [60])
-  expect tab.count(css(".hit")) == 4 and tab.count(css(`.hit[transform="translate(365)"]`)) == 1
+  expect tab.count(css(".hit")) == 4 and tab.count(css(`.hit[transform="translate(205)"]`)) == 1
 }
 
 test "the line-up says how early or late each creature's taps were" {

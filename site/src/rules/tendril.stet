@@ -4,8 +4,13 @@ import ./rhythm { Rhythm, notes_follow_in_order }
 // A tap hits a note if it's no further from it than this.
 pub const window_ms = 120
 
+// A stray tap and a note that goes by may be one slip if they're no further apart than this.
+const near_miss_ms = 240
+
 // With no misses, a tendril is tight after this many phrases.
 const phrases_to_tighten = 3
+
+pub type Miss = stray_tap(at: Int) | passed_note(at: Int)
 
 pub type Tendril {
   pub readonly rhythm: Rhythm,
@@ -14,6 +19,8 @@ pub type Tendril {
   pub readonly turns: Int,
   // The times of the hits since the tendril became tight, which were played from memory.
   pub readonly held: List<Int>,
+  // The miss that last cost a turn, until the next tap or passing note, which may share that turn.
+  pub readonly unshared: Miss?,
 }
   claim @rhythm.is_tidy() and @rhythm.sounds_at(@due)
   claim 0 <= @turns <= phrases_to_tighten * @rhythm.onsets.size
@@ -27,7 +34,7 @@ pub type Tendril {
 pub fn Tendril.new(rhythm: Rhythm, from: Int) -> Tendril {
   proved require rhythm.is_tidy()
 
-  Tendril { rhythm, due: rhythm.next_note(from), turns: 0, held: [] }
+  Tendril { rhythm, due: rhythm.next_note(from), turns: 0, held: [], unshared: none }
 }
 
 pub fn Tendril.most_turns(self) -> Int { phrases_to_tighten * @rhythm.onsets.size }
@@ -60,10 +67,11 @@ pub fn Tendril.tap(edit self, at: Int) -> Bool {
   }
 
   if (at - @due).abs() > window_ms {
-    @loosen()
+    @charge(:stray_tap(at))
     return false
   }
 
+  @unshared = none
   if @is_tight() { @held.push(at) } else { @turns += 1 }
   @due = @rhythm.next_note(@due + 1)
   proof notes_follow_in_order(@rhythm, old @due, @due)
@@ -98,13 +106,26 @@ pub fn Tendril.pass_time(edit self, now: Int) {
     invariant @turns == max(old @turns - @rhythm.note_count(old @due, @due), 0)
 
     spec missed = @due
-    @loosen()
+    @charge(:passed_note(@due))
     @due = @rhythm.next_note(@due + 1)
     prove @rhythm.note_count(missed + 1, @due) == 0
   }
 }
 
-fn Tendril.loosen(edit self) {
+fn Tendril.charge(edit self, miss: Miss) {
   @held.clear()
-  @turns = max(@turns - 1, 0)
+  if @unshared is some(earlier) and are_one_slip(earlier, miss) {
+    @unshared = none
+  } else {
+    @turns = max(@turns - 1, 0)
+    @unshared = miss
+  }
+}
+
+fn are_one_slip(first: Miss, second: Miss) -> Bool {
+  match (first, second) {
+    (:stray_tap(tap), :passed_note(note)) | (:passed_note(note), :stray_tap(tap)) =>
+      (tap - note).abs() <= near_miss_ms
+    else => false
+  }
 }

@@ -1,0 +1,86 @@
+// Near misses, played by ear on the whole page.
+import test_tabs { BrowserTab, css }
+import ./listener {
+  FakeSpeaker, heading, listen_for, mirror, open_saved_game, start_game, tap_along, times_of, turns,
+  wait_for_heading, wait_until,
+}
+
+with test_tabs, Speaker = FakeSpeaker {}
+
+// Hits the mirror's next notes, and returns when the one after them will be heard.
+fn wind_mirror(tab: BrowserTab, hits: Int) -> Int {
+  tap_along(tab, mirror, List.filled(hits, 0))[hits - 1] + 640
+}
+
+fn tap_at(tab: BrowserTab, time: Int) {
+  wait_until(time)
+  tab.press("space")
+}
+
+// Frames count the notes that have gone by, so this has them come quickly for the last stretch.
+fn turns_at(tab: BrowserTab, time: Int) -> Int {
+  tab.set_frame_rate(60)
+  wait_until(time - 40)
+  wait_until(time)
+  tab.set_frame_rate(5)
+  turns(tab)
+}
+
+test "a note and one stray tap within 240 ms of it cost a turn between them" {
+  set_time_limit(120s)
+  (lates, flops, left) = each<(List<Int>, Int, Int)>(
+    ([], 0, 7),
+    ([150], 1, 7),
+    ([240], 1, 7),
+    ([-150], 1, 7),
+    ([-240], 1, 7),
+    ([241], 1, 6),
+    ([-241], 1, 6),
+    ([-150, 150], 2, 6),
+    ([150, 200], 2, 6),
+    ([-200, -150], 2, 6),
+  )
+  tab = start_game()
+  note = wind_mirror(tab, 8)
+  for late in lates { tap_at(tab, note + late) }
+  expect turns_at(tab, note + 400) == left
+  expect times_of(:effect(:slip)).size == flops and tab.count(css(".miss")) == flops
+}
+
+test "an early near miss costs its turn at once, and leaves its note to be hit" {
+  tab = start_game()
+  note = wind_mirror(tab, 8)
+  tap_at(tab, note - 150)
+  expect turns(tab) == 7
+  tap_at(tab, note)
+  expect turns_at(tab, note + 400) == 8
+  expect times_of(:effect(:slip)).size == 1 and times_of(:effect(:pluck)).size == 9
+}
+
+test "a near miss lets go of the held phrase, and only the next four hits are sung" {
+  set_time_limit(120s)
+  tab = start_game()
+  note = wind_mirror(tab, 14)
+  expect turns(tab) == 12 and tab.count(css(".berry.done")) == 2
+  tap_at(tab, note + 150)
+  expect turns_at(tab, note + 400) == 11 and tab.count(css(".berry.done")) == 0
+  _ = tap_along(tab, mirror, [70])
+  expect times_of(:effect(:chime)).size == 2
+  taps = tap_along(tab, mirror, [10, -20, 30, -40])
+  expect heading(tab) == "Swallowed!"
+  listen_for(6s)
+  expect times_of(:creature(:bullfrog))[..8]
+    == taps.map(at => at + 2560) + taps.map(at => at + 5120)
+}
+
+test "a tap that's halfway between two notes pays for only one of them" {
+  set_time_limit(120s)
+  tab = open_saved_game(1)
+  tab.press("space")
+  wait_for_heading(tab, "Tap along with the creaking stop arm")
+  note = tap_along(tab, :rattle(:stop_arm), [0; 6])[3] + 2560
+  expect turns(tab) == 6
+  tap_at(tab, note + 160)
+  expect turns(tab) == 5
+  expect turns_at(tab, note + 320 + 400) == 4
+}
