@@ -43,7 +43,7 @@ pub fn wake_speaker() -> Bool {
 pub fn play() {
   if not wake_speaker() { return }
   reading = Speaker.read_clock()
-  @position.resume(@game, reading)
+  @position.resume(edit @game, reading)
   @now = follow_song(reading, F64(reading.stamp))
   @recent_taps = []
   @mode = :playing
@@ -108,7 +108,7 @@ fn remember(latest: Tap) {
 }
 
 fn follow_song(reading: Reading, page_time: F64) -> Int {
-  @position.follow(@game, reading, page_time.round().to_int_clamped(), keepsake.lag_ms)
+  @position.follow(edit @game, reading, page_time.round().to_int_clamped(), keepsake.lag_ms)
 }
 
 // Tells the speaker what's coming up.

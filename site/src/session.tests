@@ -1,8 +1,8 @@
 // Near misses, played by ear on the whole page.
-import test_tabs { BrowserTab, css }
+import test_tabs { BrowserTab, css, wait }
 import ./listener {
-  FakeSpeaker, heading, listen_for, mirror, open_saved_game, start_game, tap_along, times_of, turns,
-  wait_for_heading, wait_until,
+  FakeSpeaker, heading, heard, interrupt, listen_for, listen_to, mirror, next_note, open_saved_game,
+  start_game, tap_along, times_of, turns, wait_for_heading, wait_until,
 }
 
 with test_tabs, Speaker = FakeSpeaker {}
@@ -83,4 +83,31 @@ test "a tap that's halfway between two notes pays for only one of them" {
   tap_at(tab, note + 160)
   expect turns(tab) == 5
   expect turns_at(tab, note + 320 + 400) == 4
+}
+
+test "a slip isn't shared across a pause, or a call" {
+  set_time_limit(120s)
+  tab = start_game()
+  tap_at(tab, wind_mirror(tab, 8) - 150)
+  if each(true, false) { tab.press("escape") } else { interrupt() }
+  wait(1s)
+  tab.press("space")
+
+  // This passes over the note that was already on its way.
+  listen_for(200ms)
+  listen_to(mirror, 4)
+  expect heading(tab) == "Listen…" and turns(tab) == 7
+  expect turns_at(tab, next_note(mirror) + 400) == 6
+}
+
+test "a count-in's free tap doesn't pay for the note after it" {
+  tab = start_game()
+  _ = wind_mirror(tab, 8)
+  tab.press("escape")
+  tab.press("space")
+  listen_to(mirror, 4)
+  note = heard() + 640
+  tap_at(tab, note - 150)
+  expect times_of(:effect(:rustle)).size == 1 and turns(tab) == 8
+  expect turns_at(tab, note + 400) == 7
 }

@@ -98,6 +98,10 @@ pub fn Game.pass_time(edit self, now: Int) {
   if edit @tendril is some(tendril) { tendril.pass_time(now) }
 }
 
+pub fn Game.end_slip(edit self) {
+  if edit @tendril is some(tendril) { tendril.end_slip() }
+}
+
 // `at` is the time in the song that the player was hearing when they tapped.
 pub fn Game.tap(edit self, at: Int) -> Outcome {
   // Only a swallow changes anything but the tendril, and all it does to the band is add to it.

@@ -46,7 +46,13 @@ pub fn Playhead.new() -> Playhead { Playhead {} }
 // Keeps up with the speaker, and returns the time in the song that the player was hearing at a
 // given time on the page's clock. If the page has stalled or the sound has stopped, that may count
 // as a pause.
-pub fn Playhead.follow(edit self, game: Game, reading: Reading, page_time: Int, lag: Lag) -> Int {
+pub fn Playhead.follow(
+  edit self,
+  edit game: Game,
+  reading: Reading,
+  page_time: Int,
+  lag: Lag,
+) -> Int {
   claim result == @song_time(reading, page_time, lag)
 
   // The song never gets past a sound that must be heard, unless that has been handed over.
@@ -69,7 +75,7 @@ pub fn Playhead.follow(edit self, game: Game, reading: Reading, page_time: Int, 
 
   prove game.tendril is not none or belongs(game, :effect(:horn), next_needed)
   has_stalled = @cued_until <= next_needed < reading.written - @origin
-  if has_stalled or not reading.is_running { @resume(game, reading) }
+  if has_stalled or not reading.is_running { @resume(edit game, reading) }
   @song_time(reading, page_time, lag)
 }
 
@@ -86,7 +92,7 @@ fn Playhead.song_time(self, reading: Reading, page_time: Int, lag: Lag) -> Int {
 }
 
 // Starts the song again, with at least a phrase to listen to before the next note is due.
-pub fn Playhead.resume(edit self, game: Game, reading: Reading) {
+pub fn Playhead.resume(edit self, edit game: Game, reading: Reading) {
   // It goes back no further than it has to, and skips nothing. Taps are free until just when the
   // note that's due can be hit.
   claim if game.tendril is some(tendril) {
@@ -101,6 +107,7 @@ pub fn Playhead.resume(edit self, game: Game, reading: Reading) {
 
   claim @cued_until + @origin == reading.written + 400
 
+  game.end_slip()
   if game.tendril is some(tendril) {
     @cued_until = min(@cued_until, tendril.due - phrase_ms)
     @judged_from = tendril.due - window_ms
@@ -247,7 +254,7 @@ pub proof fn the_count_in_can_be_heard(
 }
 
 spec fn resumed(paused: Playhead, game: Game, reading: Reading) -> Playhead {
-  var playhead = paused
-  playhead.resume(game, reading)
+  var playhead = paused, carried_on = game
+  playhead.resume(edit carried_on, reading)
   playhead
 }

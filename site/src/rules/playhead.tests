@@ -23,7 +23,7 @@ test "however often it's paused, the song resumes a phrase before the note that'
   for _ in 0..6 { _ = hit(edit game) }
   _ = playhead.advance(reading_at(3300))
   for written in [50_000, 70_000] {
-    playhead.resume(game, reading_at(written))
+    playhead.resume(edit game, reading_at(written))
     expect playhead.advance(reading_at(written + 150)) == (1280, 1430)
     expect playhead.judged_from == 3720
   }
@@ -36,7 +36,7 @@ test "wherever a pause falls, tapping along with the count-in leaves the game as
   while game.tendril is not none {
     tendril = copy game.tendril else panic("there's a rattle left")
     var paused = copy game, playhead = Playhead()
-    playhead.resume(paused, reading_at(0))
+    playhead.resume(edit paused, reading_at(0))
     var note = tendril.due - phrase_ms
     for wobble in wobbles[1..=tendril.rhythm.onsets.size] {
       expect playhead.judge(edit paused, note + wobble) == :unjudged
@@ -49,9 +49,9 @@ test "wherever a pause falls, tapping along with the count-in leaves the game as
 }
 
 test "the party resumes where it stopped, so the horn isn't heard again" {
-  var playhead = Playhead()
+  var game = game_after(8), playhead = Playhead()
   (_, stopped) = playhead.advance(reading_at(3300))
-  playhead.resume(game_after(8), reading_at(50_000))
+  playhead.resume(edit game, reading_at(50_000))
   expect playhead.advance(reading_at(50_000)).0 == stopped
 }
 
@@ -59,11 +59,11 @@ test "through any pauses and stalls, a creature stays as late on the rattle as i
   gaps: List<(u16, Bool)>,
 ) {
   // The drip's notes are halfway between the mirror's, so the bullfrog is 345 ms after each.
-  game = game_after(2, late: 25)
+  var game = game_after(2, late: 25)
   var playhead = Playhead(), written = 0, last_cued = -1
   for (gap, was_paused) in gaps {
     written += gap
-    if was_paused { playhead.resume(game, reading_at(written)) }
+    if was_paused { playhead.resume(edit game, reading_at(written)) }
     var cues = List<Cue>()
     for _ in 0..8 {
       cues.append(playhead.next_cues(game, reading_at(written)))

@@ -112,6 +112,9 @@ pub fn Tendril.pass_time(edit self, now: Int) {
   }
 }
 
+// The next miss will cost a turn of its own, however near it is to the last.
+pub fn Tendril.end_slip(edit self) { @unshared = none }
+
 fn Tendril.charge(edit self, miss: Miss) {
   @held.clear()
   if @unshared is some(earlier) and are_one_slip(earlier, miss) {
