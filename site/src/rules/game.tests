@@ -45,6 +45,15 @@ test "hammering the key swallows nothing" {
   expect game.band.size == won
 }
 
+test "near misses let no hammering win, from 30 to 400 ms a tap" {
+  fresh = game_after(each(0..8))
+  for gap in 30..=400 by 5 {
+    var game = copy fresh
+    for tap in 0..500 { _ = game.tap(fresh.solo_ends + tap * gap) }
+    expect game.band == fresh.band
+  }
+}
+
 test "no fumbling disturbs the creatures, or stops the next from being won" (gaps: List<u16>) {
   var game = game_after(3, late: 25), now = game.solo_ends
   for gap in gaps {

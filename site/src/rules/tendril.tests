@@ -51,3 +51,16 @@ test "someone who's always late hits both of two notes that are a step apart" {
   var tendril = Tendril(Rhythm.from_grid("xx.............."), 0)
   expect tendril.tap(100) and tendril.tap(260)
 }
+
+test "a tap between two notes shares with the earlier, or with the later if that one's taken" {
+  (taps, left) = each<(List<Int>, Int)>(([160], 4), ([160, 470], 4), ([130, 160], 4), ([0, 160], 6))
+  var tendril = Tendril(Rhythm.from_grid("x.x.....x......."), -5120)
+  for _ in 0..6 { _ = tendril.tap(tendril.due) }
+  for at in taps {
+    tendril.pass_time(at)
+    _ = tendril.tap(at)
+  }
+
+  tendril.pass_time(720)
+  expect tendril.turns == left
+}
