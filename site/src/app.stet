@@ -9,6 +9,7 @@ import ./session
 import ./sound/browser_speaker { BrowserSpeaker }
 import ./sound/speaker { Speaker }
 import ./tap_keys { takes_as_tap }
+import ./touches
 
 with Speaker = BrowserSpeaker {}
 
@@ -25,7 +26,10 @@ view Page() {
     class="dark"
     tabindex="-1"
     on.keydown={press_key(event)}
-    on.pointerdown={if event.button == 0 { session.tap(event.time_stamp) }}
+    on.pointerdown={touches.land(event)}
+    on.pointerup={touches.lift(event)}
+    on.pointerleave={touches.forget(event)}
+    on.touchend={touches.cancel_click(event)}
   >
     <header>
       <h1>"Kudzu " <span>"Takes the Bus"</span></h1>

@@ -1,0 +1,150 @@
+import test_tabs { BrowserTab, css }
+import ./listener {
+  FakeSpeaker, full_band, heading, listen_for, listen_to, mirror, open_game, open_saved_game,
+  start_game, tap_along, times_of, turns,
+}
+import ./rules/score { Effect }
+import ./sound/speaker { Speaker }
+
+with test_tabs, Speaker = FakeSpeaker {}
+
+fn effect_count() -> Int { Effect.all.sum(effect => times_of(:effect(effect)).size) }
+
+fn touch_bus(tab: BrowserTab) { tab.tap(css(".world")) }
+
+fn land_on_sky(tab: BrowserTab, finger: Int = 1) {
+  tab.finger_down(css(".scene"), 8.0, 80.0 + 20.0 * F64(finger), finger: finger)
+}
+
+fn touch_sky(tab: BrowserTab) {
+  land_on_sky(tab)
+  tab.finger_up()
+}
+
+test "one touch or left click on the bus starts the count-in, and makes no sound of its own" {
+  set_time_limit(120s)
+  tab = open_game()
+  tab.resize(390, 800)
+  tab.right_click(css(".world"))
+  expect Speaker.wake.calls.is_empty()
+  if each(true, false) { touch_bus(tab) } else { tab.click(css(".world")) }
+  listen_to(mirror, 4)
+  expect heading(tab) == "Listen…" and effect_count() == 0
+  _ = tap_along(tab, mirror, [0])
+  expect turns(tab) == 1
+}
+
+test "a touch starts a saved band, and a friend's" {
+  set_time_limit(120s)
+  tab = if each(true, false) { open_saved_game(3) } else { open_game("/?band={full_band}") }
+  touch_bus(tab)
+  listen_to(:creature(:bullfrog), 1)
+  expect heading(tab) == "The band is warming up" and effect_count() == 0
+}
+
+test "a touch starts the sound as it lifts, but a tap is timed as it lands" {
+  set_time_limit(120s)
+  tab = open_game()
+  land_on_sky(tab)
+  listen_for(1s)
+  expect Speaker.wake.calls.is_empty()
+  tab.finger_up()
+  listen_to(mirror, 5)
+  land_on_sky(tab)
+  listen_for(300ms)
+  tab.finger_up()
+  expect turns(tab) == 1 and effect_count() == 1
+  expect heading(tab) == "Tap along with the loose mirror"
+}
+
+test "a touch on Pause stays paused, and one on the sky carries on with every turn" {
+  set_time_limit(120s)
+  tab = start_game()
+  _ = tap_along(tab, mirror, [0; 8])
+  tab.tap("Pause")
+  listen_for(1s)
+  expect heading(tab) == "Paused"
+  touch_sky(tab)
+  listen_to(mirror, 4)
+  expect heading(tab) == "Listen…" and turns(tab) == 8 and effect_count() == 8
+}
+
+test "a finger that was down before a pause doesn't end it" {
+  set_time_limit(120s)
+  tab = open_game()
+  land_on_sky(tab, finger: 1)
+  tab.press("j")
+  land_on_sky(tab, finger: 2)
+  tab.press("escape")
+  for finger in [1, 2] { tab.finger_up(finger: finger) }
+  expect heading(tab) == "Paused"
+}
+
+test "of two fingers, the first to lift starts the game, and the other does nothing" {
+  set_time_limit(120s)
+  (first, second) = each((1, 2), (2, 1))
+  tab = open_game()
+  for finger in [1, 2] { land_on_sky(tab, finger: finger) }
+  tab.finger_up(finger: first)
+  listen_to(mirror, 4)
+  tab.finger_up(finger: second)
+  _ = tap_along(tab, mirror, [0])
+  expect turns(tab) == 1 and effect_count() == 1
+}
+
+test "a swipe that scrolls the page starts nothing" {
+  set_time_limit(120s)
+  tab = open_game()
+  tab.resize(390, 240)
+  land_on_sky(tab)
+  tab.finger_move(css(".scene"), 8.0, 10.0)
+  tab.finger_up()
+  expect tab.bounding_box(css("main")).y < 0.0 and Speaker.wake.calls.is_empty()
+}
+
+test "a touch in or behind a dialog leaves the game paused, and the next one carries on" {
+  set_time_limit(120s)
+  (opener, closer) = each(("Sound check", "Close"), ("Start over", "Cancel"))
+  tab = open_saved_game(1)
+  touch_bus(tab)
+  tab.tap(opener)
+  if opener == "Sound check" { tab.tap(css("#pad")) }
+  tab.tap(css("dialog h2"))
+  tab.finger_down(css("dialog"), -40.0, -40.0)
+  tab.finger_up()
+  if tab.is_visible(closer) { tab.tap(closer) }
+  expect heading(tab) == "Paused" and tab.count(css("dialog")) == 0
+  touch_bus(tab)
+  expect heading(tab) == "The band is warming up"
+}
+
+test "a finger that was down when a dialog opened starts nothing behind it" {
+  set_time_limit(120s)
+  tab = open_game()
+  land_on_sky(tab)
+  tab.press_in("Sound check", "enter")
+  tab.finger_up()
+  tab.tap("Close")
+  expect tab.is_visible("Start creeping")
+}
+
+test "a touch on a button does only its job, even on a toast" {
+  set_time_limit(120s)
+  tab = open_saved_game(8)
+  tab.tap("Copy a link to your band")
+  tab.tap("Dismiss")
+  expect tab.copied() is not none and Speaker.wake.calls.is_empty()
+  tab.tap("Strike up the band")
+  expect Speaker.wake.calls.size == 1 and effect_count() == 0
+}
+
+test "the touch that starts the game doesn't press a button that moves under it" {
+  set_time_limit(120s)
+  tab = open_game()
+
+  // Pause will push Sound check to here.
+  controls = tab.bounding_box(css(".controls"))
+  tab.finger_down(css("main"), controls.x - 50.0, controls.y + controls.height / 2.0)
+  tab.finger_up()
+  expect heading(tab) == "Listen…" and tab.count(css("dialog")) == 0
+}
