@@ -13,6 +13,14 @@ pub fn caption() -> (Text, Text) {
   }
 }
 
+pub fn how_to_start() -> Text? {
+  match session.mode {
+    :waiting => "Press Space or touch anywhere to start."
+    :paused => "Press Space or touch anywhere to carry on."
+    :playing | :no_sound => none
+  }
+}
+
 fn greeting() -> (Text, Text) {
   how_to_play =
     "Turn your sound on, and tap along with the loudest rattle until you've swallowed it."

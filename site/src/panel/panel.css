@@ -9,6 +9,7 @@
 
 h2 { margin: 0; font-size: clamp(1.15rem, 2.6vw, 1.75rem); font-weight: 700 }
 p { margin: 0.25rem 0 0; color: var(--sage); font-size: 1rem; text-wrap: balance }
+.prompt { display: inline-block; color: var(--cream) }
 
 /* This keeps its height whatever is in it, so that the picture doesn't jump. */
 .middle { display: grid; place-items: center; align-content: center; gap: 0.5rem; width: 100%; min-height: 5.5rem }

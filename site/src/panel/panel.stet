@@ -4,7 +4,7 @@ import widgets/toasts
 import ../keepsake
 import ../session
 import ./button { Button }
-import ./caption { caption }
+import ./caption { caption, how_to_start }
 import ./phrase { Attempt, Recording, Tightness }
 import ./roster { Roster }
 import ../rules/cast { Rattle }
@@ -14,7 +14,10 @@ pub view Panel() {
     <div class="caption" role="status">
       (heading, hint) = caption()
       <h2>{heading}</h2>
-      <p>{hint}</p>
+      <p>
+        <span>{hint}</span>
+        if how_to_start() is some(prompt) { " " <span class="prompt">{prompt}</span> }
+      </p>
     </div>
     <div class="middle">
       if session.mode == :playing { <Timing/> }

@@ -1,7 +1,7 @@
 import test_tabs { css }
 import ../listener {
-  FakeSpeaker, last_mix, listen_for, mirror, open_saved_game, start_game, tap_along, times_of,
-  wait_for_heading,
+  FakeSpeaker, full_band, last_mix, listen_for, mirror, open_game, open_saved_game, start_game,
+  tap_along, times_of, wait_for_heading,
 }
 import ../sound/speaker { Speaker }
 
@@ -55,4 +55,20 @@ test "at the party a singer can be given a solo, and Space doesn't take it back"
   }
 
   expect tab.count(css(".ring")) == 4 and tab.count(css(".hit")) == 0
+}
+
+test "every opening caption, and the paused one, says to press Space or touch anywhere" {
+  (to_start, to_carry_on) =
+    ("Press Space or touch anywhere to start.", "Press Space or touch anywhere to carry on.")
+  tab = if each(true, false) {
+    open_game(each("/", "/?band={full_band}", "/?band=1"))
+  } else {
+    open_saved_game(3)
+  }
+
+  expect tab.is_visible(to_start)
+  tab.press("space")
+  expect not tab.is_visible(to_start) and not tab.is_visible(to_carry_on)
+  tab.press("escape")
+  expect tab.is_visible(to_carry_on)
 }
