@@ -3,7 +3,9 @@
 // touch may turn out to be a swipe.
 import browser
 import ./panel/button { focus_field }
+import ./rules/game { Game }
 import ./session
+import ./sound/speaker { Speaker }
 
 // The pointers that are down, and will start the game when they lift.
 var starters = Set<Int>()
@@ -19,6 +21,9 @@ pub fn land(event: PointerEvent) {
 }
 
 pub fn lift(event: PointerEvent) {
+  // The touch that starts the game isn't a tap, and makes no sound of its own.
+  claim Game.tap never called and Speaker.play never called
+
   @did_last_lift_start = @starters.has(event.id) and session.mode != :playing and can_start(event)
   if @did_last_lift_start {
     focus_field()

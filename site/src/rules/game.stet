@@ -87,11 +87,13 @@ pub fn Game.grip(self, rattle: Rattle) -> Int {
 pub fn Game.pass_time(edit self, now: Int) {
   claim @band == old @band and @solo_ends == old @solo_ends
 
-  // Each note that has gone by costs a turn and the phrase that was being held. Nothing else does.
+  // Each note that has gone by costs the phrase that was being held, and a turn unless an early tap
+  // has paid for it. Nothing else does.
   claim if old @tendril is some(before) {
     @tendril is some(after)
       and after.turns == before.turns_left(now)
       and after.held == before.still_held(now)
+      and before.is_left_to_share(after.unshared, now)
       and before.is_next_to_hit(after.due, now)
   }
 
@@ -100,6 +102,15 @@ pub fn Game.pass_time(edit self, now: Int) {
 
 pub fn Game.end_slip(edit self) {
   if edit @tendril is some(tendril) { tendril.end_slip() }
+}
+
+// No turn is left to share, and all else is as it was.
+pub spec fn Game.has_only_ended_slip(self, before: Game) -> Bool {
+  @band == before.band
+    and @solo_ends == before.solo_ends
+    and if before.tendril is some(earlier) {
+      @tendril is some(tendril) and tendril.has_only_ended_slip(earlier)
+    }
 }
 
 // `at` is the time in the song that the player was hearing when they tapped.
@@ -131,13 +142,31 @@ pub fn Game.tap(edit self, at: Int) -> Outcome {
   claim (result == :unjudged) == (old @tendril is none or at < old @solo_ends - 120)
   claim if result == :unjudged { identical(self, old self) }
 
-  // Once the notes that went by are paid for, a stray tap unwinds one turn and uses up no note.
+  // However near it was, a stray tap leaves the tendril loose and nothing held, and uses up no
+  // note.
   claim if result == :missed {
     old @tendril is some(before)
       and @tendril is some(after)
-      and after.turns == max(before.turns_left(at) - 1, 0)
+      and not after.is_tight()
       and after.held.is_empty()
       and before.is_next_to_hit(after.due, at)
+  }
+
+  // It shares the turn of a note that has just gone by. Failing that it unwinds one, which the next
+  // note may share.
+  claim if result == :missed {
+    old @tendril is some(before)
+      and @tendril is some(after)
+      and if before.is_late_near_miss(at) {
+        after.turns == before.turns_left(at) and after.unshared is none
+      } else {
+        after.turns == max(before.turns_left(at) - 1, 0) and after.unshared == some(:stray_tap(at))
+      }
+  }
+
+  // No slip is shared across a hit.
+  claim if result is not (:unjudged | :missed) and @tendril is some(after) {
+    after.unshared is none
   }
 
   // A hit winds one turn.
@@ -195,4 +224,34 @@ fn kind_of_hit(tendril: Tendril) -> Outcome {
 
 spec fn is_near_open_note(tendril: Tendril, at: Int) -> Bool {
   any time in (at - 120)..=(at + 120) { time >= tendril.due and tendril.rhythm.sounds_at(time) }
+}
+
+// Trying is never punished. One stray tap within 240 ms of the note that's due leaves at least as
+// many turns, once that note has gone by, as not tapping would have.
+pub proof fn a_near_miss_is_no_worse_than_no_tap(game: Game, at: Int, later: Int) {
+  claim if game.tendril is some(before)
+      and before.unshared is not some(:stray_tap(_))
+      and (at - before.due).abs() <= 240
+      and later >= before.due + 240
+      and tendril_if_missed(game, at) is some(after) {
+    after.turns_left(later) >= before.turns_left(later)
+  }
+
+  // The notes that go by are those before the tap, and those from the one that it leaves due.
+  untapped = game.tendril else return
+  tapped = tendril_if_missed(game, at) else return
+  (rhythm, end) = (untapped.rhythm, later - 120)
+  if tapped.due < end {
+    prove rhythm.note_count(untapped.due, end)
+      == rhythm.note_count(untapped.due, tapped.due) + rhythm.note_count(tapped.due, end)
+    prove rhythm.note_count(tapped.due, end) == 1 + rhythm.note_count(tapped.due + 1, end)
+    prove rhythm.note_count(untapped.due, at - 120) <= rhythm.note_count(untapped.due, tapped.due)
+  } else if at <= later {
+    prove rhythm.note_count(untapped.due, at - 120) <= rhythm.note_count(untapped.due, end)
+  }
+}
+
+spec fn tendril_if_missed(before: Game, at: Int) -> Tendril? {
+  var game = before
+  if game.tap(at) == :missed { game.tendril } else { none }
 }

@@ -63,9 +63,11 @@ pub fn Playhead.follow(
     result < @judged_from and result + phrase_ms <= tendril.due
   }
 
-  // Short of those, it keeps its beat.
-  claim if reading.is_running and not (old self).would_lose_a_sound(game, reading) {
-    identical(self, old self)
+  // Short of those, it keeps its beat. Either of them ends a slip, as a pause does.
+  claim if reading.is_running and not (old self).would_lose_a_sound(old game, reading) {
+    identical(self, old self) and identical(game, old game)
+  } else {
+    game.has_only_ended_slip(old game)
   }
 
   next_needed = match game.tendril {
@@ -106,6 +108,9 @@ pub fn Playhead.resume(edit self, edit game: Game, reading: Reading) {
   }
 
   claim @cued_until + @origin == reading.written + 400
+
+  // It costs no turn, and no slip is shared across it.
+  claim game.has_only_ended_slip(old game)
 
   game.end_slip()
   if game.tendril is some(tendril) {

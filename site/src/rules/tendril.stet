@@ -26,6 +26,7 @@ pub type Tendril {
   claim 0 <= @turns <= phrases_to_tighten * @rhythm.onsets.size
   claim @held.size <= @rhythm.onsets.size
   claim @held.is_empty() or @turns == phrases_to_tighten * @rhythm.onsets.size
+  claim @unshared is none or @turns < phrases_to_tighten * @rhythm.onsets.size
   // The held taps are hits on the notes that lead up to the one that's due, each once and in order.
   claim every index in 0..@held.size {
     (@held[index] - @rhythm.note_before(@due, @held.size - index)).abs() <= 120
@@ -57,13 +58,21 @@ pub fn Tendril.tap(edit self, at: Int) -> Bool {
   claim @rhythm == old @rhythm
 
   // A hit uses up its note. It adds a turn, or if there's no room for one, it's held.
-  claim if result { @due == @rhythm.next_note(old @due + 1) }
+  claim if result {
+    @due == @rhythm.next_note(old @due + 1) and @unshared is none
+  }
+
   claim if result and not old @is_tight() { @turns == old @turns + 1 and @held.is_empty() }
   claim if result and old @is_tight() { @is_tight() and @held == old @held + [at] }
 
-  // A miss costs a turn, and the phrase that was being held.
+  // A miss costs the phrase that was being held, and a turn unless a note has just paid for it.
+  claim if not result { @held.is_empty() and @due == old @due }
   claim if not result {
-    @turns == max(old @turns - 1, 0) and @held.is_empty() and @due == old @due
+    if (old self).has_paid_for_tap(at) {
+      @turns == old @turns and @unshared is none
+    } else {
+      @turns == max(old @turns - 1, 0) and @unshared == some(:stray_tap(at))
+    }
   }
 
   if (at - @due).abs() > window_ms {
@@ -78,9 +87,38 @@ pub fn Tendril.tap(edit self, at: Int) -> Bool {
   true
 }
 
-// The turns that are left by `now`, if each note that has gone by unplayed takes one.
+spec fn Tendril.has_paid_for_tap(self, at: Int) -> Bool {
+  @unshared is some(:passed_note(note)) and (at - note).abs() <= 240
+}
+
+// Notes cost a turn from this time on. It's just past the one that's due, if a tap has paid for
+// that.
+spec fn Tendril.unpaid_from(self) -> Int {
+  if @unshared is some(:stray_tap(tap)) and (tap - @due).abs() <= 240 { @due + 1 } else { @due }
+}
+
+// The turns that are left by `now`, if each note that has gone by unplayed and unpaid for takes
+// one.
 pub spec fn Tendril.turns_left(self, now: Int) -> Int {
-  max(@turns - @rhythm.note_count(@due, now - 120), 0)
+  max(@turns - @rhythm.note_count(@unpaid_from(), now - 120), 0)
+}
+
+// Whether the next tap, if it strays at this time, is within 240 ms of a note that has cost a turn.
+pub spec fn Tendril.is_late_near_miss(self, at: Int) -> Bool {
+  if at <= @due + 120 { return @has_paid_for_tap(at) }
+  any note in (at - 240)..(at - 120) { note >= @unpaid_from() and @rhythm.sounds_at(note) }
+}
+
+// Once notes have gone by, only the last of them has a turn to share, and only if it cost one.
+pub spec fn Tendril.is_left_to_share(self, miss: Miss?, now: Int) -> Bool {
+  if now <= @due + 120 { return miss == @unshared }
+  match miss {
+    some(:passed_note(note)) => @unpaid_from() <= note < now - 120
+      and @rhythm.sounds_at(note)
+      and every time in (note + 1)..(now - 120) { not @rhythm.sounds_at(time) }
+    some(:stray_tap(_)) => false
+    none => every time in @unpaid_from()..(now - 120) { not @rhythm.sounds_at(time) }
+  }
 }
 
 pub spec fn Tendril.still_held(self, now: Int) -> [Int] {
@@ -97,13 +135,15 @@ pub fn Tendril.pass_time(edit self, now: Int) {
   claim @rhythm == old @rhythm and now <= @due + window_ms
   claim if now <= old @due + 120 { identical(self, old self) } else { @held.is_empty() }
 
-  // Each note that goes by costs just one turn, and no note that can still be hit is skipped.
+  // Each note that goes by is paid for just once, and no note that can still be hit is skipped.
   claim @turns == (old self).turns_left(now)
+  claim (old self).is_left_to_share(@unshared, now)
   claim (old self).is_next_to_hit(@due, now)
 
   while @due + window_ms < now {
     invariant @rhythm == old @rhythm and old @due <= @due
-    invariant @turns == max(old @turns - @rhythm.note_count(old @due, @due), 0)
+    invariant @turns == max(old @turns - @rhythm.note_count((old self).unpaid_from(), @due), 0)
+    invariant (old self).is_left_to_share(@unshared, min(@due + 120, now))
 
     spec missed = @due
     @charge(:passed_note(@due))
@@ -114,6 +154,14 @@ pub fn Tendril.pass_time(edit self, now: Int) {
 
 // The next miss will cost a turn of its own, however near it is to the last.
 pub fn Tendril.end_slip(edit self) { @unshared = none }
+
+pub spec fn Tendril.has_only_ended_slip(self, before: Tendril) -> Bool {
+  @unshared is none
+    and @rhythm == before.rhythm
+    and @due == before.due
+    and @turns == before.turns
+    and @held == before.held
+}
 
 fn Tendril.charge(edit self, miss: Miss) {
   @held.clear()
