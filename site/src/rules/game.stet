@@ -242,12 +242,8 @@ pub proof fn a_near_miss_is_no_worse_than_no_tap(game: Game, at: Int, later: Int
   tapped = tendril_if_missed(game, at) else return
   (rhythm, end) = (untapped.rhythm, later - 120)
   if tapped.due < end {
-    prove rhythm.note_count(untapped.due, end)
-      == rhythm.note_count(untapped.due, tapped.due) + rhythm.note_count(tapped.due, end)
     prove rhythm.note_count(tapped.due, end) == 1 + rhythm.note_count(tapped.due + 1, end)
     prove rhythm.note_count(untapped.due, at - 120) <= rhythm.note_count(untapped.due, tapped.due)
-  } else if at <= later {
-    prove rhythm.note_count(untapped.due, at - 120) <= rhythm.note_count(untapped.due, end)
   }
 }
 
