@@ -4,7 +4,6 @@ import ./rules/cast { Rattle }
 import ./rules/game { Band, Game, includes }
 import ./rules/mix { Mix, mix_at }
 import ./rules/playhead { Playhead, Reading }
-import ./rules/rhythm { phrase_ms }
 import ./rules/score { Cue, answer_to }
 import ./sound/speaker { Speaker }
 
@@ -30,6 +29,7 @@ pub var is_warming_up = true
 var position = Playhead()
 var last_mix: Mix? = none
 
+pub live bus = @game.bus()
 pub live stage = @game.stage(@now)
 pub live levels = mix_at(@game, @now, is_counting_in: @is_counting_in)
 pub live is_counting_in = @now < @position.judged_from
@@ -103,7 +103,7 @@ pub fn toggle_spotlight(rattle: Rattle) {
 }
 
 fn remember(latest: Tap) {
-  @recent_taps.retain(earlier => latest.at - earlier.at < phrase_ms)
+  @recent_taps.retain(earlier => latest.at - earlier.at < @bus.phrase_ms)
   @recent_taps.push(latest)
 }
 
@@ -148,7 +148,7 @@ task mime {
   run while @mode == :waiting
 
   loop {
-    @now = (await Window.next_frame()).to_int_clamped() % phrase_ms
+    @now = (await Window.next_frame()).to_int_clamped() % @bus.phrase_ms
   }
 }
 

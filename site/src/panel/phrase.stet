@@ -1,12 +1,12 @@
 // One phrase drawn from left to right, with a ring for each of a rattle's notes and a mark for each
 // tap.
 import ../rules/cast { Rattle }
-import ../rules/rhythm { Rhythm, beat_ms, phrase_ms }
+import ../rules/rhythm { Rhythm, beat_ms }
 import ../rules/takes { onset_of }
 import ../rules/tendril { Tendril, window_ms }
 import ../session
 
-fn x_of(time: Int) -> F64 { F64(onset_of(time) + window_ms) / 4.0 }
+fn x_of(time: Int) -> F64 { F64(onset_of(session.bus, time) + window_ms) / 4.0 }
 
 // The rings fade as the rattle is muffled, so the eyes are told no more than the ears.
 pub view Attempt(rattle: Rattle) {
@@ -18,7 +18,12 @@ pub view Attempt(rattle: Rattle) {
     }
     for index, tap in session.recent_taps key index {
       <g
-        opacity={(2.5 - 2.5 * F64(session.now - tap.at) / F64(phrase_ms - beat_ms)).clamp(0.0, 1.0)}
+        opacity={
+          (2.5 - 2.5 * F64(session.now - tap.at) / F64(session.bus.phrase_ms - beat_ms)).clamp(
+            0.0,
+            1.0,
+          )
+        }
       >
         if tap.is_hit { <Hit time={tap.at}/> } else { <Miss time={tap.at}/> }
       </g>
@@ -36,14 +41,16 @@ pub view Recording(rattle: Rattle, song: Rhythm) {
 view Phrase(label: Str, children: view()) {
   <svg class="phrase" viewBox="0 -22 640 44" role="img" aria-label={label}>
     <path class="runner" d="M0 0H640"/>
-    for beat in 0..phrase_ms by beat_ms { <path class="runner" d="M{x_of(beat)} -7v14"/> }
+    for beat in 0..session.bus.phrase_ms by beat_ms {
+      <path class="runner" d="M{x_of(beat)} -7v14"/>
+    }
     children()
     <circle class="now" cx={x_of(session.now)} r="5"/>
   </svg>
 }
 
 view Rings(rattle: Rattle, opacity: F64) {
-  for onset in rattle.rhythm().onsets {
+  for onset in rattle.rhythm(session.bus).onsets {
     <circle class="ring" cx={x_of(onset)} r="16" opacity={opacity}/>
   }
 }

@@ -34,7 +34,7 @@ view Member(rattle: Rattle) {
   </svg>
   if @song is some(song) {
     <b>{rattle.creature.title}</b>
-    <small><span>"{rattle.creature.job}, "</span>{feel_of(song, rattle.rhythm())}</small>
+    <small><span>"{rattle.creature.job}, "</span>{feel_of(song, rattle.rhythm(song.bus))}</small>
   } else {
     <span class="sr-only">"Still to come"</span>
   }

@@ -41,7 +41,7 @@ fn decode_song(code: Str) -> Rhythm? {
 
   var onsets = List<Int>()
   for number in code.split('.').list() { onsets.push(try number.to_int()) }
-  Rhythm { onsets }
+  Rhythm { bus: :school, onsets }
 }
 
 // No band is lost or changed by being saved, or sent as a link.

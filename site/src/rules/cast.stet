@@ -1,4 +1,5 @@
-// The bus's rattles, from the front to the last seat, and the creature that moves in after each.
+// A bus's rattles, from the front to the last seat, and the creature that moves in after each.
+import ./buses { Bus }
 import ./rhythm { Rhythm }
 
 pub table Creature | title: Str      | job: Str {
@@ -13,19 +14,47 @@ pub table Creature | title: Str      | job: Str {
 }
 
 // Loudness is a percentage.
-pub table Rattle | title: Str                | grid: Str          | loudness: Int | creature: Creature {
-  mirror         | "loose mirror"            | "x...x...x...x..." | 100           | :bullfrog
-  stop_arm       | "creaking stop arm"       | "....x.x.....x..." | 95            | :katydid
-  drip           | "drip on the bonnet"      | "..x...x...x...x." | 90            | :field_cricket
-  fan            | "driver's fan"            | "x..x..x.....x.x." | 86            | :green_frog
-  lunchbox       | "lost lunchbox"           | "x..x..x...x..x.." | 82            | :cricket_frog
-  bottle         | "rolling bottle"          | "..x..x..x..x.x.." | 78            | :barking_frog
-  buckle         | "swinging buckle"         | "x..xx..x.x.x...." | 74            | :tree_cricket
-  spring         | "spring in the last seat" | "x.xx.x...x.x..x." | 70            | :spring_peeper
+pub table Rattle | title: Str                | loudness: Int | creature: Creature {
+  mirror         | "loose mirror"            | 100           | :bullfrog
+  stop_arm       | "creaking stop arm"       | 95            | :katydid
+  drip           | "drip on the bonnet"      | 90            | :field_cricket
+  fan            | "driver's fan"            | 86            | :green_frog
+  lunchbox       | "lost lunchbox"           | 82            | :cricket_frog
+  bottle         | "rolling bottle"          | 78            | :barking_frog
+  buckle         | "swinging buckle"         | 74            | :tree_cricket
+  spring         | "spring in the last seat" | 70            | :spring_peeper
 }
 
 pub const rattle_count = Rattle.all.size
 
-const rhythms: List<Rhythm> = Rattle.all.map(rattle => Rhythm.from_grid(rattle.grid))
+table grid_of(bus: Bus, rattle: Rattle) -> Str {
+  :school | :mirror   => "x...x...x...x..."
+  :school | :stop_arm => "....x.x.....x..."
+  :school | :drip     => "..x...x...x...x."
+  :school | :fan      => "x..x..x.....x.x."
+  :school | :lunchbox => "x..x..x...x..x.."
+  :school | :bottle   => "..x..x..x..x.x.."
+  :school | :buckle   => "x..xx..x.x.x...."
+  :school | :spring   => "x.xx.x...x.x..x."
+  :church | :mirror   => "x.....x..x.....x.."
+  :church | :stop_arm => "...x..x.....x..x.."
+  :church | :drip     => "x..x.x...x..x....."
+  :church | :fan      => "x.x...x..x....x..."
+  :church | :lunchbox => "x....x..x...x.x..."
+  :church | :bottle   => "..x..x.....x..x..x"
+  :church | :buckle   => "x.xx....x..x..x..."
+  :church | :spring   => "x.x..xx....x..x..x"
+  :tour   | :mirror   => "x...x...x....."
+  :tour   | :stop_arm => "....x.....x.x."
+  :tour   | :drip     => "..x...x...x.x."
+  :tour   | :fan      => "x..x..x.x....."
+  :tour   | :lunchbox => "x.x..x.x....x."
+  :tour   | :bottle   => ".x..x.x....x.x"
+  :tour   | :buckle   => "x..xx....xx.x."
+  :tour   | :spring   => "x.xx.x...xx..x"
+}
 
-pub fn Rattle.rhythm(self) -> Rhythm { rhythms[Int(self)] }
+const rhythms: List<List<Rhythm>> =
+  Bus.all.map(bus => Rattle.all.map(rattle => Rhythm.from_grid(bus, grid_of(bus, rattle))))
+
+pub fn Rattle.rhythm(self, bus: Bus) -> Rhythm { rhythms[Int(bus)][Int(self)] }

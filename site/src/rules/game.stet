@@ -1,13 +1,14 @@
 // The whole game: the creatures that have been won, and the tendril on the next rattle.
+import ./buses { Bus }
 import ./cast { Rattle, rattle_count }
-import ./rhythm { Rhythm, beat_ms, phrase_ms, phrase_start }
+import ./rhythm { Rhythm, beat_ms, phrase_start }
 import ./takes { is_take_of, repeats_taps, take_from }
 import ./tendril { Tendril, window_ms }
 
 // What each creature sings, in the order of the rattles that they replaced.
 pub type Band = List<Rhythm>
   where it.size <= rattle_count
-    and every index in 0..it.size { is_take_of(it[index], Rattle.all[index].rhythm()) }
+    and every index in 0..it.size { is_take_of(it[index], Rattle.all[index].rhythm(:school)) }
 
 // Whether every creature of `part` is in `band`, and sings the same song there.
 pub fn includes(band: Band, part: Band) -> Bool {
@@ -29,7 +30,7 @@ pub type Game {
 }
   claim (@tendril is none) == (@band.size == rattle_count)
   claim if @tendril is some(tendril) {
-    tendril.rhythm == Rattle.all[@band.size].rhythm() and not tendril.has_held_a_phrase()
+    tendril.rhythm == Rattle.all[@band.size].rhythm(:school) and not tendril.has_held_a_phrase()
   }
 
 // Starts on the first rattle that `band` hasn't replaced.
@@ -37,17 +38,25 @@ pub fn Game.new(take band: Band, now: Int) -> Game {
   claim result.band == band
 
   // A new creature gets to sing its whole phrase at least twice.
-  claim band.is_empty() or now + 2 * phrase_ms <= result.solo_ends <= now + 3 * phrase_ms
+  claim band.is_empty()
+    or now + 2 * Bus.school.phrase_ms <= result.solo_ends <= now + 3 * Bus.school.phrase_ms
 
   // The next tendril starts slack, and owes no note until the solo is over.
   claim if result.tendril is some(tendril) {
     tendril.turns == 0 and tendril.rhythm.is_first_note(tendril.due, result.solo_ends)
   }
 
-  solo_ends = if band.is_empty() { now } else { phrase_start(now) + 3 * phrase_ms }
+  solo_ends = if band.is_empty() {
+    now
+  } else {
+    phrase_start(:school, now) + 3 * Bus.school.phrase_ms
+  }
+
   rattle = Rattle.all.get(band.size) else return Game { band, tendril: none, solo_ends }
-  Game { band, tendril: Tendril(rattle.rhythm(), solo_ends), solo_ends }
+  Game { band, tendril: Tendril(rattle.rhythm(:school), solo_ends), solo_ends }
 }
+
+pub fn Game.bus(self) -> Bus { :school }
 
 // The rattle that the tendril is on, or is about to be.
 pub fn Game.rattle(self) -> Rattle? { Rattle.all.get(@band.size) }
@@ -199,7 +208,7 @@ pub fn Game.tap(edit self, at: Int) -> Outcome {
   claim if result == :swallowed {
     old @tendril is some(before)
       and (at - before.due).abs() <= 120
-      and @solo_ends >= at + 2 * phrase_ms
+      and @solo_ends >= at + 2 * @bus().phrase_ms
       and if @tendril is some(next) {
         next.turns == 0 and next.rhythm.is_first_note(next.due, @solo_ends)
       }

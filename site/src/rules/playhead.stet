@@ -4,7 +4,6 @@ import ./cast { Creature, Rattle }
 import ./game { Game, Outcome }
 import ./lag { Lag }
 import ./mix { Mix, mix_at }
-import ./rhythm { phrase_ms, step_ms }
 import ./score { Cue, Voice, belongs, creature_cues, cues_between }
 import ./tendril { window_ms }
 
@@ -60,7 +59,7 @@ pub fn Playhead.follow(
 
   // While the sound has stopped, taps are free, and a whole count-in is still to come.
   claim if not reading.is_running and game.tendril is some(tendril) {
-    result < @judged_from and result + phrase_ms <= tendril.due
+    result < @judged_from and result + game.bus().phrase_ms <= tendril.due
   }
 
   // Short of those, it keeps its beat. Either of them ends a slip, as a pause does.
@@ -98,7 +97,7 @@ pub fn Playhead.resume(edit self, edit game: Game, reading: Reading) {
   // It goes back no further than it has to, and skips nothing. Taps are free until just when the
   // note that's due can be hit.
   claim if game.tendril is some(tendril) {
-    @cued_until == min(old @cued_until, tendril.due - phrase_ms)
+    @cued_until == min(old @cued_until, tendril.due - game.bus().phrase_ms)
       and @judged_from == tendril.due - 120
   }
 
@@ -114,7 +113,7 @@ pub fn Playhead.resume(edit self, edit game: Game, reading: Reading) {
 
   game.end_slip()
   if game.tendril is some(tendril) {
-    @cued_until = min(@cued_until, tendril.due - phrase_ms)
+    @cued_until = min(@cued_until, tendril.due - game.bus().phrase_ms)
     @judged_from = tendril.due - window_ms
     @last_free_note = tendril.rhythm.previous_note(tendril.due)
   }
@@ -195,7 +194,7 @@ pub fn Playhead.entrance_cues(self, game: Game, reading: Reading) -> List<Cue> {
 fn Playhead.advance(edit self, reading: Reading) -> (Int, Int) {
   spec from = result.0
   spec to = result.1
-  claim from <= to <= from + phrase_ms and @cued_until == to and @origin == old @origin
+  claim from <= to <= from + 400 and @cued_until == to and @origin == old @origin
 
   // Nothing is played twice. If the page has stalled, what it missed is dropped and not played
   // late.
@@ -233,7 +232,8 @@ pub proof fn a_pause_costs_nothing(
   lag: Lag,
 ) {
   claim if game.tendril is some(tendril) {
-    resumed(paused, game, reading).song_time(reading, page_time, lag) + phrase_ms <= tendril.due
+    resumed(paused, game, reading).song_time(reading, page_time, lag) + game.bus().phrase_ms
+      <= tendril.due
   }
 }
 
@@ -252,7 +252,7 @@ pub proof fn the_count_in_can_be_heard(
   spec lead = game.band.size
   claim if game.tendril is some(tendril)
       and (lead == 0 or any note in game.solo_ends..tendril.due { tendril.rhythm.sounds_at(note) })
-      and later.written - playhead.origin <= tendril.due - step_ms {
+      and later.written - playhead.origin <= tendril.due - game.bus().step_ms {
     mix.rattles[lead].volume > mix.creatures[Int(creature)].volume
       and (Int(other) == lead or mix.rattles[lead].volume >= 3 * mix.rattles[Int(other)].volume)
   }

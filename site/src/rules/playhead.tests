@@ -37,7 +37,7 @@ test "wherever a pause falls, tapping along with the count-in leaves the game as
     tendril = copy game.tendril else panic("there's a rattle left")
     var paused = copy game, playhead = Playhead()
     playhead.resume(edit paused, reading_at(0))
-    var note = tendril.due - phrase_ms
+    var note = tendril.due - game.bus().phrase_ms
     for wobble in wobbles[1..=tendril.rhythm.onsets.size] {
       expect playhead.judge(edit paused, note + wobble) == :unjudged
       note = tendril.rhythm.next_note(note + 1)

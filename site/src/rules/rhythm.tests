@@ -1,8 +1,9 @@
-const tresillo = Rhythm.from_grid("x..x..x.........")
+const tresillo = Rhythm.from_grid(:school, "x..x..x.........")
 
 expect tresillo.onsets == [0, 480, 960]
 expect [0, 479, 480, -1].map(now => tresillo.since_note(now)) == [0, 479, 0, 1599]
-expect phrase_start(2559) == 0 and phrase_start(2560) == 2560 and phrase_start(-1) == -2560
+expect [2559, 2560, -1].map(time => phrase_start(:school, time)) == [0, 2560, -2560]
+expect Bus.all.map(bus => phrase_start(bus, 6200)) == [5120, 6120, 4200]
 
 test "the next note may be now, or in the next phrase" {
   expect tresillo.next_note(480) == 480
@@ -11,7 +12,7 @@ test "the next note may be now, or in the next phrase" {
 }
 
 test "a note that's early for the downbeat sounds at the end of the phrase before" {
-  eager = Rhythm { onsets: [-30, 650] }
+  eager = Rhythm { bus: :school, onsets: [-30, 650] }
   expect eager.notes_between(2000, 3300)
     == [Note { at: 2530, number: 2 }, Note { at: 3210, number: 3 }]
 }

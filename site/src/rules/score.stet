@@ -2,7 +2,7 @@
 import ./cast { Creature, Rattle }
 import ./game { Game, Outcome }
 import ./mix { is_in_earshot }
-import ./rhythm { Rhythm, phrase_ms }
+import ./rhythm { Rhythm }
 import ./tunes
 
 pub type Effect = pluck | slip | chime | gulp | rustle | horn | knock
@@ -18,7 +18,7 @@ pub data Cue { voice: Voice, at: Int, pitch: Int = 0 }
 
 // The cues from `from` up to, but not including, `to`.
 pub fn cues_between(game: Game, from: Int, to: Int) -> List<Cue> {
-  require to - from <= phrase_ms
+  require to - from <= game.bus().phrase_ms
   claim every cue in result { from <= cue.at < to and belongs(game, cue.voice, cue.at) }
   claim every voice: Voice { has_every_note(result, game, voice, from, to) }
 
@@ -35,7 +35,7 @@ pub fn cues_between(game: Game, from: Int, to: Int) -> List<Cue> {
 // Whether a voice should sound at this time. For a creature, only its own song has any say.
 pub spec fn belongs(game: Game, voice: Voice, time: Int) -> Bool {
   match voice {
-    :rattle(rattle) => is_in_earshot(game, rattle) and rattle.rhythm().sounds_at(time)
+    :rattle(rattle) => is_in_earshot(game, rattle) and rattle.rhythm(game.bus()).sounds_at(time)
     :creature(creature) => game.band.get(Int(creature)) is some(song) and song.sounds_at(time)
     :effect(effect) => effect == :horn and game.band.size == 8 and time == game.solo_ends
   }
@@ -63,7 +63,9 @@ fn rattle_cues(game: Game, rattle: Rattle, from: Int, to: Int) -> List<Cue> {
   claim has_every_note(result, game, :rattle(rattle), from, to)
 
   if not is_in_earshot(game, rattle) { return [] }
-  rattle.rhythm().notes_between(from, to).map(note => Cue { voice: :rattle(rattle), at: note.at })
+  rattle.rhythm(game.bus())
+    .notes_between(from, to)
+    .map(note => Cue { voice: :rattle(rattle), at: note.at })
 }
 
 pub fn creature_cues(game: Game, creature: Creature, from: Int, to: Int) -> List<Cue> {

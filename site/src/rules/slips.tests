@@ -1,4 +1,5 @@
 // A slow model of what taps cost. It looks back over a whole run of them, and pairs up the misses.
+import ./buses { Bus }
 import ./cast { Rattle }
 import ./rhythm { Rhythm }
 import ./tendril { Tendril }
@@ -14,10 +15,16 @@ fn could_share(tap: Int, note: Int, taps: [Int]) -> Bool {
   (tap - note).abs() <= 240 and not taps.any(other => from < 2 * other < to)
 }
 
+table phrase_length(bus: Bus) -> Int {
+  :school => 16 * 160
+  :church => 18 * 170
+  :tour   => 14 * 150
+}
+
 fn modeled_turns(rhythm: Rhythm, start: Int, taps: [Int], now: Int) -> Int {
   var notes = List<Int>()
-  for phrase in 0..=(now / 2560 + 1) {
-    notes.append(rhythm.onsets.map(onset => phrase * 2560 + onset))
+  for phrase in 0..=(now / phrase_length(rhythm.bus) + 1) {
+    notes.append(rhythm.onsets.map(onset => phrase * phrase_length(rhythm.bus) + onset))
   }
 
   // Each change is when it happens, and what it does to the turns.
@@ -46,9 +53,12 @@ fn modeled_turns(rhythm: Rhythm, start: Int, taps: [Int], now: Int) -> Int {
 }
 
 test "any taps cost what the model says, on every rattle, whenever frames come" (gaps: [Gap; 10]) {
+  bus = each(Bus.school, :church, :tour)
   for rattle in Rattle.all {
     // Two phrases of hits lead up to time zero.
-    var tendril = Tendril(rattle.rhythm(), -5120), taps = List<Int>(), now = -280
+    var tendril = Tendril(rattle.rhythm(bus), -2 * phrase_length(bus))
+    var taps = List<Int>()
+    var now = -280
     while tendril.due < 0 { _ = tendril.tap(tendril.due) }
     start = tendril.turns
     for gap in gaps {
@@ -56,13 +66,13 @@ test "any taps cost what the model says, on every rattle, whenever frames come" 
       now += 40 * gap.steps + gap.nudge
       if gap.has_frame {
         tendril.pass_time(now - 1)
-        expect tendril.turns == modeled_turns(rattle.rhythm(), start, taps, now - 1)
+        expect tendril.turns == modeled_turns(rattle.rhythm(bus), start, taps, now - 1)
       }
 
       tendril.pass_time(now)
       _ = tendril.tap(now)
       taps.push(now)
-      expect tendril.turns == modeled_turns(rattle.rhythm(), start, taps, now)
+      expect tendril.turns == modeled_turns(rattle.rhythm(bus), start, taps, now)
     }
   }
 }

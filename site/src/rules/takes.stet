@@ -1,10 +1,11 @@
 // A take is one phrase of a rattle's rhythm as the player tapped it, which a creature then sings.
-import ./rhythm { Rhythm, phrase_ms, phrase_start }
+import ./buses { Bus }
+import ./rhythm { Rhythm, phrase_start }
 import ./tendril { Tendril, window_ms }
 
 // A take has a hit for each of the rhythm's notes, and nothing else.
 pub fn is_take_of(song: Rhythm, rhythm: Rhythm) -> Bool {
-  if song.onsets.size != rhythm.onsets.size { return false }
+  if song.bus != rhythm.bus or song.onsets.size != rhythm.onsets.size { return false }
   for index, note in rhythm.onsets {
     if not (note - window_ms <= song.onsets[index] <= note + window_ms) { return false }
   }
@@ -16,11 +17,14 @@ pub fn take_from(tendril: Tendril) -> Rhythm {
   proved require tendril.has_held_a_phrase()
 
   // A late hit on a note at the very end of the phrase would be taken for an early downbeat.
-  proved require every onset in tendril.rhythm.onsets { onset + 2 * window_ms < phrase_ms }
+  proved require every onset in tendril.rhythm.onsets {
+    onset + 2 * window_ms < tendril.rhythm.bus.phrase_ms
+  }
+
   claim is_take_of(result, tendril.rhythm)
   claim repeats_taps(result, tendril.held)
 
-  onsets = tendril.held.map(onset_of)
+  onsets = tendril.held.map(tap => onset_of(tendril.rhythm.bus, tap))
 
   // The held phrase may have begun on any note. Turned to begin on the first, it lines up with
   // them.
@@ -34,16 +38,16 @@ pub fn take_from(tendril: Tendril) -> Rhythm {
     sorting_keeps_hits(by_note, sorted, notes, index)
   }
 
-  Rhythm { onsets: sorted }
+  Rhythm { bus: tendril.rhythm.bus, onsets: sorted }
 }
 
 // A tap that's early for the downbeat gets a negative onset, so that it's still the first note.
-pub fn onset_of(time: Int) -> Int { time - phrase_start(time + window_ms) }
+pub fn onset_of(bus: Bus, time: Int) -> Int { time - phrase_start(bus, time + window_ms) }
 
 // The song sounds a whole number of phrases from each tap, and at no other time.
 pub spec fn repeats_taps(song: Rhythm, taps: [Int]) -> Bool {
   every time: Int {
-    song.sounds_at(time) == (any tap in taps { (time - tap).floor_mod(phrase_ms) == 0 })
+    song.sounds_at(time) == (any tap in taps { (time - tap).floor_mod(song.bus.phrase_ms) == 0 })
   }
 }
 

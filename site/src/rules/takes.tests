@@ -1,12 +1,12 @@
 // These two notes are a step apart, so their windows overlap.
-const flam = Rhythm.from_grid("xx..............")
+const flam = Rhythm.from_grid(:school, "xx..............")
 
 test "a take has one hit within 120 ms of each note" {
-  expect is_take_of(Rhythm { onsets: [-120, 280] }, flam)
-  expect not is_take_of(Rhythm { onsets: [-121, 160] }, flam)
-  expect not is_take_of(Rhythm { onsets: [0, 281] }, flam)
-  expect not is_take_of(Rhythm { onsets: [0] }, flam)
-  expect not is_take_of(Rhythm { onsets: [0, 160, 160] }, flam)
+  expect is_take_of(Rhythm { bus: :school, onsets: [-120, 280] }, flam)
+  expect not is_take_of(Rhythm { bus: :school, onsets: [-121, 160] }, flam)
+  expect not is_take_of(Rhythm { bus: :school, onsets: [0, 281] }, flam)
+  expect not is_take_of(Rhythm { bus: :school, onsets: [0] }, flam)
+  expect not is_take_of(Rhythm { bus: :school, onsets: [0, 160, 160] }, flam)
 }
 
 test "hits still make a take if the clock stepped back between them" {

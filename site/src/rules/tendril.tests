@@ -1,5 +1,5 @@
 // This has notes at 0 and 640 ms, so it's tight after six hits.
-const two_notes = Rhythm.from_grid("x...x...........")
+const two_notes = Rhythm.from_grid(:school, "x...x...........")
 
 fn wound(hits: Int) -> Tendril {
   var tendril = Tendril(two_notes, 0)
@@ -48,13 +48,13 @@ test "a miss while holding lets go of the phrase" {
 }
 
 test "someone who's always late hits both of two notes that are a step apart" {
-  var tendril = Tendril(Rhythm.from_grid("xx.............."), 0)
+  var tendril = Tendril(Rhythm.from_grid(:school, "xx.............."), 0)
   expect tendril.tap(100) and tendril.tap(260)
 }
 
 test "a tap between two notes shares with the earlier, or with the later if that one's taken" {
   (taps, left) = each<(List<Int>, Int)>(([160], 4), ([160, 470], 4), ([130, 160], 4), ([0, 160], 6))
-  var tendril = Tendril(Rhythm.from_grid("x.x.....x......."), -5120)
+  var tendril = Tendril(Rhythm.from_grid(:school, "x.x.....x......."), -5120)
   for _ in 0..6 { _ = tendril.tap(tendril.due) }
   for at in taps {
     tendril.pass_time(at)

@@ -1,9 +1,10 @@
 // The loose parts of the bus. Each one jumps when it's heard, by as much as it's loud.
+import ../rules/buses { Bus }
 import ../rules/cast { Rattle }
 import ./places { place_of }
 
-pub view LoosePart(rattle: Rattle, now: Int, volume: Int) {
-  live age = F64(rattle.rhythm().since_note(now))
+pub view LoosePart(bus: Bus, rattle: Rattle, now: Int, volume: Int) {
+  live age = F64(rattle.rhythm(bus).since_note(now))
   live jolt = F64(volume) / 100.0 * (-@age / 170.0).exp()
   live shake = @jolt * (@age / 22.0).cos()
 
@@ -15,7 +16,7 @@ pub view LoosePart(rattle: Rattle, now: Int, volume: Int) {
       :stop_arm => <StopArm jolt={@jolt}/>
       :drip => <Drip
         jolt={@jolt}
-        due_in={if volume > 0 { rattle.rhythm().next_note(now) - now } else { none }}
+        due_in={if volume > 0 { rattle.rhythm(bus).next_note(now) - now } else { none }}
       />
       :fan => <Fan shake={@shake} turn={now / 6}/>
       :lunchbox => <Lunchbox shake={@shake}/>

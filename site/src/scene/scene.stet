@@ -57,7 +57,7 @@ pub view Scene() {
 view LooseParts() {
   for rattle in Rattle.all[@won..] {
     volume = session.levels.rattles[Int(rattle)].volume
-    <LoosePart rattle={rattle} now={session.now} volume={volume}/>
+    <LoosePart bus={session.bus} rattle={rattle} now={session.now} volume={volume}/>
   }
 }
 
