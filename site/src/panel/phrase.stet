@@ -6,7 +6,7 @@ import ../rules/takes { onset_of }
 import ../rules/tendril { Tendril, window_ms }
 import ../session
 
-fn x_of(time: Int) -> F64 { F64(onset_of(session.bus, time) + window_ms) / 4.0 }
+fn x_of(time: Int) -> F64 { F64(onset_of(session.bus, time, 0) + window_ms) / 4.0 }
 
 // The rings fade as the rattle is muffled, so the eyes are told no more than the ears.
 pub view Attempt(rattle: Rattle) {

@@ -43,7 +43,7 @@ pub spec fn Rhythm.is_tidy(self) -> Bool {
 }
 
 // Which of a tidy rhythm's onsets a note is.
-pub spec fn Rhythm.place_of(self, note: Int) -> Int {
+pub fn Rhythm.place_of(self, note: Int) -> Int {
   @onsets.find(note.floor_mod(@bus.phrase_ms)) else 0
 }
 

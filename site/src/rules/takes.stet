@@ -15,34 +15,30 @@ pub fn is_take_of(song: Rhythm, rhythm: Rhythm) -> Bool {
 
 pub fn take_from(tendril: Tendril) -> Rhythm {
   proved require tendril.has_held_a_phrase()
-
-  // A late hit on a note at the very end of the phrase would be taken for an early downbeat.
-  proved require every onset in tendril.rhythm.onsets {
-    onset + 2 * window_ms < tendril.rhythm.bus.phrase_ms
-  }
-
   claim is_take_of(result, tendril.rhythm)
   claim repeats_taps(result, tendril.held)
 
-  onsets = tendril.held.map(tap => onset_of(tendril.rhythm.bus, tap))
-
   // The held phrase may have begun on any note. Turned to begin on the first, it lines up with
   // them.
-  spec notes = tendril.rhythm.onsets
-  spec first = notes.size - tendril.rhythm.place_of(tendril.due)
-  spec by_note = onsets[first..] + onsets[..first]
+  (bus, notes) = (tendril.rhythm.bus, tendril.rhythm.onsets)
+  first = notes.size - tendril.rhythm.place_of(tendril.due)
+  hits = tendril.held[first..] + tendril.held[..first]
+  onsets = List.filled_by(notes.size, index => onset_of(bus, hits[index], notes[index]))
+  spec by_note = onsets
   prove every index in 0..notes.size { (by_note[index] - notes[index]).abs() <= 120 }
-  prove is_permutation(onsets, by_note)
   sorted = onsets.sorted()
   prove every index in 0..notes.size { (sorted[index] - notes[index]).abs() <= 120 } by {
     sorting_keeps_hits(by_note, sorted, notes, index)
   }
 
-  Rhythm { bus: tendril.rhythm.bus, onsets: sorted }
+  Rhythm { bus, onsets: sorted }
 }
 
-// A tap that's early for the downbeat gets a negative onset, so that it's still the first note.
-pub fn onset_of(bus: Bus, time: Int) -> Int { time - phrase_start(bus, time + window_ms) }
+// A hit's distance from the start of its own note's phrase. That's negative if it's early for the
+// downbeat, and a late hit on the very last step isn't taken for one of those.
+pub fn onset_of(bus: Bus, hit: Int, note_onset: Int) -> Int {
+  hit - phrase_start(bus, hit - note_onset + window_ms)
+}
 
 // The song sounds a whole number of phrases from each tap, and at no other time.
 pub spec fn repeats_taps(song: Rhythm, taps: [Int]) -> Bool {

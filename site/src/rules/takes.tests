@@ -17,3 +17,13 @@ test "hits still make a take if the clock stepped back between them" {
 
   expect tendril.has_held_a_phrase() and take_from(tendril).onsets == [40, 120]
 }
+
+test "a late hit on a phrase's last step isn't taken for an early downbeat" {
+  (from, lates) = each((0, [-70, 0, 105]), (600, [0, 105, -70]), (1950, [105, -70, 0]))
+  var tendril = Tendril(Rhythm.from_grid(:tour, "x...x........x"), from)
+  for tap in 0..12 {
+    if not tendril.has_held_a_phrase() { _ = tendril.tap(tendril.due + lates[tap % 3]) }
+  }
+
+  expect tendril.has_held_a_phrase() and take_from(tendril).onsets == [-70, 600, 2055]
+}
