@@ -10,7 +10,7 @@ var is_checking_sound = false
 
 pub view Controls() {
   <div class="controls">
-    if not session.game.band.is_empty() and keepsake.linked_band is none {
+    if not session.game.band.songs.is_empty() and keepsake.linked_band is none {
       <Button on.press={ask_to_start_over()}>
         <Icon name={icons.rotate_ccw}/><span>"Start over"</span>
       </Button>

@@ -22,7 +22,7 @@ live saved_band =
 live saved_lag = storage.slot<Int>("kudzu-lag", 0)
 
 pub live lag_ms: Lag = Lag.of(@saved_lag.value) else 0
-pub live own_band: Band = band_code.decode(@saved_band.value) else []
+pub live own_band: Band = band_code.decode(:school, @saved_band.value) else Band { bus: :school }
 pub live linked_band = decode_whole_band(router.query("band") else "")
 pub live has_broken_link = router.query("band") is not none and @linked_band is none
 
@@ -32,15 +32,15 @@ pub live has_unreadable_band =
 // The slot sets aside any text that this refuses, before it saves over it.
 fn readable_code(stored: Str) -> Text? {
   code = try json.try_decode<Text>(stored)
-  if band_code.decode(code) is none { none } else { code }
+  if band_code.decode(:school, code) is none { none } else { code }
 }
 
 // The slot may not have heard yet of another tab's save.
 fn newest_code() -> Text? { readable_code(try Storage.get(:unsent, band_key)) }
 
 fn decode_whole_band(code: Str) -> Band? {
-  band = try band_code.decode(code)
-  if band.size == rattle_count { band } else { none }
+  band = try band_code.decode(:school, code)
+  if band.songs.size == rattle_count { band } else { none }
 }
 
 pub fn read_again() { @saved_band.read_again() }

@@ -34,7 +34,7 @@ view Timing() {
   }
 
   if @soloist is some(rattle) {
-    <Recording rattle={rattle} song={session.game.band[Int(rattle)]}/>
+    <Recording rattle={rattle} song={session.game.band.songs[Int(rattle)]}/>
   } else if session.stage is :winding(rattle) | :holding(rattle) {
     <Attempt rattle={rattle}/>
     if session.game.tendril is some(tendril) { <Tightness tendril={tendril}/> }

@@ -27,7 +27,7 @@ pub view Roster() {
 }
 
 view Member(rattle: Rattle) {
-  live song = session.game.band.get(Int(rattle))
+  live song = session.game.band.songs.get(Int(rattle))
 
   <svg viewBox="-62 -102 124 108" aria-hidden="true" class.absent={@song is none}>
     <Portrait creature={rattle.creature} call={0.0}/>

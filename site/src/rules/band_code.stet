@@ -1,9 +1,10 @@
 // A band as text that suits a link, such as "-12.650.1271.1933_660.948.1920". It's just each
-// creature's onsets.
-import ./game { Band }
+// creature's onsets, so its bus has to be given beside it.
+import ./buses { Bus }
+import ./game { Band, fit_on }
 import ./rhythm { Rhythm }
 
-pub fn encode(band: Band) -> Text { band.map(encode_song).join("_") }
+pub fn encode(band: Band) -> Text { band.songs.map(encode_song).join("_") }
 
 fn encode_song(song: Rhythm) -> Text {
   claim spells(result, song) and not result.is_empty() and not result.has('_')
@@ -14,42 +15,43 @@ fn encode_song(song: Rhythm) -> Text {
   numbers.join(".")
 }
 
-// This is none unless each song has a hit for each note of its rattle.
-pub fn decode(code: Str) -> Band? {
-  claim if code.is_empty() { result is some(band) and band.is_empty() }
+// This is none unless each song has a hit for each note of its rattle on this bus.
+pub fn decode(bus: Bus, code: Str) -> Band? {
+  claim if result is some(band) { band.bus == bus }
+  claim if code.is_empty() { result is some(band) and band.songs.is_empty() }
   claim every band: Band {
-    if spells_band(code, band) { result == some(band) }
+    if band.bus == bus and spells_band(code, band) { result == some(band) }
   }
 
   var songs = List<Rhythm>()
   for index, part in code.split('_').list() {
     invariant every band: Band {
-      if spells_band(code, band) { songs == band[..index] }
+      if band.bus == bus and spells_band(code, band) { songs == band.songs[..index] }
     }
 
     if part.is_empty() { continue }
-    songs.push(try decode_song(part))
+    songs.push(try decode_song(bus, part))
   }
 
-  Band.of(songs)
+  if fit_on(bus, songs) { Band { bus, songs } } else { none }
 }
 
-fn decode_song(code: Str) -> Rhythm? {
+fn decode_song(bus: Bus, code: Str) -> Rhythm? {
   claim every song: Rhythm {
-    if spells(code, song) { result == some(song) }
+    if song.bus == bus and spells(code, song) { result == some(song) }
   }
 
   var onsets = List<Int>()
   for number in code.split('.').list() { onsets.push(try number.to_int()) }
-  Rhythm { bus: :school, onsets }
+  Rhythm { bus, onsets }
 }
 
 // No band is lost or changed by being saved, or sent as a link.
 pub proof fn every_band_reads_back(band: Band) {
-  claim decode(encode(band)) == some(band)
+  claim decode(band.bus, encode(band)) == some(band)
 
   // No song's code has an underscore, so the band's code splits back into its songs.
-  if not band.is_empty() { splitting_undoes_joining(band.map(encode_song), "_") }
+  if not band.songs.is_empty() { splitting_undoes_joining(band.songs.map(encode_song), "_") }
 }
 
 spec fn spells(code: [u8], song: Rhythm) -> Bool {
@@ -60,7 +62,8 @@ spec fn spells(code: [u8], song: Rhythm) -> Bool {
 
 spec fn spells_band(code: [u8], band: Band) -> Bool {
   parts = code.parts('_')
-  parts.size == band.size and every index in 0..parts.size { spells(parts[index], band[index]) }
+  parts.size == band.songs.size
+    and every index in 0..parts.size { spells(parts[index], band.songs[index]) }
 }
 
 proof fn splitting_undoes_joining(parts: [Text], separator: Str) {

@@ -1,16 +1,16 @@
-import ./game { Game }
 import ./players { game_after, hit }
 
 type Wobble = Int where -120 <= it <= 120
 
 expect encode(game_after(2, late: -9).band) == "-9.631.1271.1911_631.951.1911"
-expect decode("") == some([])
+expect decode(:tour, "") == Band { bus: :tour }
 
 test "any band that's played reads back the same" (wobbles: [Wobble; 11]) {
-  var game = Game([], 0), taps = 0
+  bus = each(Bus.school, :church, :tour)
+  var game = game_after(0, bus: bus), taps = 0
   while game.tendril is not none {
     if hit(edit game, late: wobbles[taps % 11]) == :swallowed {
-      expect decode(encode(game.band)) == game.band
+      expect decode(bus, encode(game.band)) == game.band
     }
 
     taps += 1
@@ -26,5 +26,10 @@ test "a code that's damaged is refused" {
     "-9223372036854775808.640.1280.1920",
     encode(game_after(8).band) + "_0",
   )
-  expect decode(code) is none
+  expect decode(:school, code) is none
+}
+
+test "a band fits no bus but its own" {
+  band = game_after(each(1, 8), late: each(-120, 120), bus: each(Bus.school, :church, :tour)).band
+  expect Bus.all.filter(bus => decode(bus, encode(band)) is not none) == [band.bus]
 }

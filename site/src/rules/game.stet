@@ -5,14 +5,23 @@ import ./rhythm { Rhythm, beat_ms, phrase_start }
 import ./takes { is_take_of, repeats_taps, take_from }
 import ./tendril { Tendril, window_ms }
 
-// What each creature sings, in the order of the rattles that they replaced.
-pub type Band = List<Rhythm>
-  where it.size <= rattle_count
-    and every index in 0..it.size { is_take_of(it[index], Rattle.all[index].rhythm(:school)) }
+// What each of a bus's creatures sings, in the order of the rattles that they replaced.
+pub data Band { bus: Bus, songs: List<Rhythm> = [] } where fit_on(bus, songs)
 
-// Whether every creature of `part` is in `band`, and sings the same song there.
+pub fn fit_on(bus: Bus, songs: [Rhythm]) -> Bool {
+  if songs.size > rattle_count { return false }
+  for index, song in songs {
+    if not is_take_of(song, Rattle.all[index].rhythm(bus)) { return false }
+  }
+
+  true
+}
+
+// Whether every creature of `part` is in `band`, and sings the same song on the same bus.
 pub fn includes(band: Band, part: Band) -> Bool {
-  part.size <= band.size and band[..part.size] == part
+  part.bus == band.bus
+    and part.songs.size <= band.songs.size
+    and band.songs[..part.songs.size] == part.songs
 }
 
 pub type Outcome = unjudged | missed | wound | tightened | held | swallowed
@@ -28,9 +37,10 @@ pub type Game {
   // The newest creature has the stage until this time. Then comes the next rattle, or the horn.
   pub readonly solo_ends: Int,
 }
-  claim (@tendril is none) == (@band.size == rattle_count)
+  claim (@tendril is none) == (@band.songs.size == rattle_count)
   claim if @tendril is some(tendril) {
-    tendril.rhythm == Rattle.all[@band.size].rhythm(:school) and not tendril.has_held_a_phrase()
+    tendril.rhythm == Rattle.all[@band.songs.size].rhythm(@band.bus)
+      and not tendril.has_held_a_phrase()
   }
 
 // Starts on the first rattle that `band` hasn't replaced.
@@ -38,35 +48,35 @@ pub fn Game.new(take band: Band, now: Int) -> Game {
   claim result.band == band
 
   // A new creature gets to sing its whole phrase at least twice.
-  claim band.is_empty()
-    or now + 2 * Bus.school.phrase_ms <= result.solo_ends <= now + 3 * Bus.school.phrase_ms
+  claim band.songs.is_empty()
+    or now + 2 * band.bus.phrase_ms <= result.solo_ends <= now + 3 * band.bus.phrase_ms
 
   // The next tendril starts slack, and owes no note until the solo is over.
   claim if result.tendril is some(tendril) {
     tendril.turns == 0 and tendril.rhythm.is_first_note(tendril.due, result.solo_ends)
   }
 
-  solo_ends = if band.is_empty() {
+  solo_ends = if band.songs.is_empty() {
     now
   } else {
-    phrase_start(:school, now) + 3 * Bus.school.phrase_ms
+    phrase_start(band.bus, now) + 3 * band.bus.phrase_ms
   }
 
-  rattle = Rattle.all.get(band.size) else return Game { band, tendril: none, solo_ends }
-  Game { band, tendril: Tendril(rattle.rhythm(:school), solo_ends), solo_ends }
+  rattle = Rattle.all.get(band.songs.size) else return Game { band, tendril: none, solo_ends }
+  Game { band, tendril: Tendril(rattle.rhythm(band.bus), solo_ends), solo_ends }
 }
 
-pub fn Game.bus(self) -> Bus { :school }
+pub fn Game.bus(self) -> Bus { @band.bus }
 
 // The rattle that the tendril is on, or is about to be.
-pub fn Game.rattle(self) -> Rattle? { Rattle.all.get(@band.size) }
+pub fn Game.rattle(self) -> Rattle? { Rattle.all.get(@band.songs.size) }
 
 pub fn Game.stage(self, now: Int) -> Stage {
   // The mix's claims are about the stage, so this ties it to the tendril that's judging the taps.
   claim if @tendril is some(tendril)
-      and (@band.is_empty() or now >= @solo_ends or tendril.is_past_a_note(@solo_ends)) {
+      and (@band.songs.is_empty() or now >= @solo_ends or tendril.is_past_a_note(@solo_ends)) {
     result is :winding(lead) | :holding(lead)
-      and Int(lead) == @band.size
+      and Int(lead) == @band.songs.size
       and (result is :holding(_)) == tendril.is_tight()
   } else {
     result is :solo(_) | :horn | :party
@@ -74,21 +84,21 @@ pub fn Game.stage(self, now: Int) -> Stage {
 
   // A count-in may go back to before the end of a solo, which doesn't then start again.
   has_moved_on = @tendril is some(next) and next.is_past_a_note(@solo_ends)
-  if now < @solo_ends and not @band.is_empty() and not has_moved_on {
-    return :solo(Rattle.all[@band.size - 1])
+  if now < @solo_ends and not @band.songs.is_empty() and not has_moved_on {
+    return :solo(Rattle.all[@band.songs.size - 1])
   }
 
   has_tooted = now >= @solo_ends.saturating_add(horn_ms)
   tendril = @tendril else return if has_tooted { :party } else { :horn }
-  rattle = Rattle.all[@band.size]
+  rattle = Rattle.all[@band.songs.size]
   if tendril.is_tight() { :holding(rattle) } else { :winding(rattle) }
 }
 
 // How much of a rattle the vine has covered, as a percentage.
 pub fn Game.grip(self, rattle: Rattle) -> Int {
-  if Int(rattle) < @band.size { return 100 }
+  if Int(rattle) < @band.songs.size { return 100 }
   match @tendril {
-    some(tendril) if Int(rattle) == @band.size => 100 * tendril.turns / tendril.most_turns()
+    some(tendril) if Int(rattle) == @band.songs.size => 100 * tendril.turns / tendril.most_turns()
     else => 0
   }
 }
@@ -124,10 +134,13 @@ pub spec fn Game.has_only_ended_slip(self, before: Game) -> Bool {
 
 // `at` is the time in the song that the player was hearing when they tapped.
 pub fn Game.tap(edit self, at: Int) -> Outcome {
+  claim @band.bus == old @band.bus
+
   // Only a swallow changes anything but the tendril, and all it does to the band is add to it.
   claim if result != :swallowed { @band == old @band and @solo_ends == old @solo_ends }
   claim if result == :swallowed {
-    @band.size == old @band.size + 1 and @band[..old @band.size] == old @band
+    @band.songs.size == old @band.songs.size + 1
+      and @band.songs[..old @band.songs.size] == old @band.songs
   }
 
   // A swallow takes a tight tendril and a hit for each note, and the creature sings those hits.
@@ -135,7 +148,7 @@ pub fn Game.tap(edit self, at: Int) -> Outcome {
     old @tendril is some(before)
       and before.is_tight()
       and before.held.size + 1 == before.rhythm.onsets.size
-      and repeats_taps(@band[old @band.size], before.held + [at])
+      and repeats_taps(@band.songs[old @band.songs.size], before.held + [at])
   }
 
   // Nobody is credited for a tap that's far from every note, or blamed for one that's near a note
@@ -219,7 +232,7 @@ pub fn Game.tap(edit self, at: Int) -> Outcome {
   tendril.pass_time(at)
   is_hit = tendril.tap(at)
   if tendril.has_held_a_phrase() {
-    self = Game(@band + [take_from(tendril)], at)
+    self = Game(Band { bus: @band.bus, songs: @band.songs + [take_from(tendril)] }, at)
     return :swallowed
   }
 

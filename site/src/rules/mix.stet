@@ -28,7 +28,7 @@ pub fn mix_at(
 
 // A rattle from inside the bus comes through once it's next but one.
 pub fn is_in_earshot(game: Game, rattle: Rattle) -> Bool {
-  game.band.size <= Int(rattle) < max(outside_count, game.band.size + 2)
+  game.band.songs.size <= Int(rattle) < max(outside_count, game.band.songs.size + 2)
 }
 
 fn rattle_level(game: Game, rattle: Rattle, now: Int, is_counting_in: Bool) -> Level {
@@ -80,7 +80,7 @@ pub proof fn the_lead_stands_out(
     mix.rattles[Int(lead)].volume == 0
   }
 
-  claim if Int(other) < game.band.size { mix.rattles[Int(other)].volume == 0 }
+  claim if Int(other) < game.band.songs.size { mix.rattles[Int(other)].volume == 0 }
   claim mix.creatures[Int(creature)].volume >= 15
 }
 

@@ -1,14 +1,15 @@
+import ./buses { Bus }
 import ./players { game_after, hit }
 
 fn volumes(levels: [Level]) -> List<Int> { levels.map(level => level.volume) }
 
 test "at first three rattles are heard, and the mirror is the loudest" {
-  expect volumes(mix_at(Game([], 0), 0).rattles) == [100, 33, 33, 0, 0, 0, 0, 0]
+  expect volumes(mix_at(game_after(0), 0).rattles) == [100, 33, 33, 0, 0, 0, 0, 0]
 }
 
 test "every hit muffles the rattle until it's silent, and a miss brings it back" {
   index = each(0..8)
-  var game = game_after(index)
+  var game = game_after(index, bus: each(Bus.school, :church, :tour))
   now = game.solo_ends
   while game.stage(now) is :winding(_) {
     before = mix_at(game, now).rattles[index]

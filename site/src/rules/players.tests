@@ -1,5 +1,6 @@
 // Players for other tests to use.
-import ./game { Game, Outcome }
+import ./buses { Bus }
+import ./game { Band, Game, Outcome }
 
 // Hits the next note, `late` milliseconds after it.
 pub fn hit(edit game: Game, late: Int = 0) -> Outcome {
@@ -8,8 +9,8 @@ pub fn hit(edit game: Game, late: Int = 0) -> Outcome {
 }
 
 // A game in which the first `count` rattles were swallowed without a miss.
-pub fn game_after(count: Int, late: Int = 0) -> Game {
-  var game = Game([], 0)
-  while game.band.size < count { _ = hit(edit game, late: late) }
+pub fn game_after(count: Int, late: Int = 0, bus: Bus = :school) -> Game {
+  var game = Game(Band { bus }, 0)
+  while game.band.songs.size < count { _ = hit(edit game, late: late) }
   game
 }

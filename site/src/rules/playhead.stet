@@ -171,9 +171,9 @@ pub fn Playhead.next_cues(edit self, game: Game, reading: Reading) -> List<Cue> 
 
 // The notes of a creature that has just been won, in the stretch that was handed over without it.
 pub fn Playhead.entrance_cues(self, game: Game, reading: Reading) -> List<Cue> {
-  require not game.band.is_empty()
+  require not game.band.songs.is_empty()
 
-  spec newest = Voice.creature(Creature.all[game.band.size - 1])
+  spec newest = Voice.creature(Creature.all[game.band.songs.size - 1])
   claim every cue in result {
     reading.written <= cue.at < @cued_until + @origin
       and cue.voice == newest
@@ -186,8 +186,12 @@ pub fn Playhead.entrance_cues(self, game: Game, reading: Reading) -> List<Cue> {
     }
   }
 
-  creature_cues(game, Creature.all[game.band.size - 1], reading.written - @origin, @cued_until)
-    .map(cue => Cue { ..cue, at: cue.at + @origin })
+  creature_cues(
+    game,
+    Creature.all[game.band.songs.size - 1],
+    reading.written - @origin,
+    @cued_until,
+  ).map(cue => Cue { ..cue, at: cue.at + @origin })
 }
 
 // The next stretch of the song to hand to the speaker.
@@ -249,7 +253,7 @@ pub proof fn the_count_in_can_be_heard(
 ) {
   spec playhead = resumed(paused, game, at_resume)
   spec mix = playhead.coming_mix(game, later, none)
-  spec lead = game.band.size
+  spec lead = game.band.songs.size
   claim if game.tendril is some(tendril)
       and (lead == 0 or any note in game.solo_ends..tendril.due { tendril.rhythm.sounds_at(note) })
       and later.written - playhead.origin <= tendril.due - game.bus().step_ms {

@@ -1,3 +1,4 @@
+import ./buses { Bus }
 import ./players { game_after, hit }
 
 type Wobble = Int where -120 <= it <= 120
@@ -19,7 +20,7 @@ test "stretches follow on from each other, and skip a stall" {
 }
 
 test "however often it's paused, the song resumes a phrase before the note that's due" {
-  var game = Game([], 0), playhead = Playhead()
+  var game = game_after(0), playhead = Playhead()
   for _ in 0..6 { _ = hit(edit game) }
   _ = playhead.advance(reading_at(3300))
   for written in [50_000, 70_000] {
@@ -32,7 +33,7 @@ test "however often it's paused, the song resumes a phrase before the note that'
 test "wherever a pause falls, tapping along with the count-in leaves the game as it would have been" (
   wobbles: [Wobble; 8],
 ) {
-  var game = Game([], 0)
+  var game = game_after(0, bus: each(Bus.school, :church, :tour))
   while game.tendril is not none {
     tendril = copy game.tendril else panic("there's a rattle left")
     var paused = copy game, playhead = Playhead()

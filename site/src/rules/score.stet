@@ -36,19 +36,19 @@ pub fn cues_between(game: Game, from: Int, to: Int) -> List<Cue> {
 pub spec fn belongs(game: Game, voice: Voice, time: Int) -> Bool {
   match voice {
     :rattle(rattle) => is_in_earshot(game, rattle) and rattle.rhythm(game.bus()).sounds_at(time)
-    :creature(creature) => game.band.get(Int(creature)) is some(song) and song.sounds_at(time)
-    :effect(effect) => effect == :horn and game.band.size == 8 and time == game.solo_ends
+    :creature(creature) => game.band.songs.get(Int(creature)) is some(song) and song.sounds_at(time)
+    :effect(effect) => effect == :horn and game.band.songs.size == 8 and time == game.solo_ends
   }
 }
 
 // Whatever `is_in_earshot` may say, nobody is judged against a note that isn't in the score, and a
 // rattle that's been swallowed has left it.
 pub proof fn the_score_follows_the_tendril(game: Game, rattle: Rattle, time: Int) {
-  claim if game.tendril is some(tendril) and Int(rattle) == game.band.size {
+  claim if game.tendril is some(tendril) and Int(rattle) == game.band.songs.size {
     belongs(game, :rattle(rattle), time) == tendril.rhythm.sounds_at(time)
   }
 
-  claim if Int(rattle) < game.band.size { not belongs(game, :rattle(rattle), time) }
+  claim if Int(rattle) < game.band.songs.size { not belongs(game, :rattle(rattle), time) }
 }
 
 spec fn has_every_note(cues: [Cue], game: Game, voice: Voice, from: Int, to: Int) -> Bool {
@@ -71,7 +71,7 @@ fn rattle_cues(game: Game, rattle: Rattle, from: Int, to: Int) -> List<Cue> {
 pub fn creature_cues(game: Game, creature: Creature, from: Int, to: Int) -> List<Cue> {
   claim has_every_note(result, game, :creature(creature), from, to)
 
-  song = game.band.get(Int(creature)) else return []
+  song = game.band.songs.get(Int(creature)) else return []
   song.notes_between(from, to).map(note => {
     Cue { voice: :creature(creature), at: note.at, pitch: tunes.pitch(creature, note.number) }
   })

@@ -5,7 +5,7 @@ fn times_of(voice: Voice, cues: [Cue]) -> List<Int> {
 }
 
 test "the first phrase is the mirror, the stop arm and the drip" {
-  cues = cues_between(Game([], 0), 0, 2560)
+  cues = cues_between(game_after(0), 0, 2560)
   expect times_of(:rattle(:mirror), cues) == [0, 640, 1280, 1920]
   expect times_of(:rattle(:stop_arm), cues) == [640, 960, 1920]
   expect times_of(:rattle(:drip), cues) == [320, 960, 1600, 2240]
@@ -27,7 +27,7 @@ test "the horn toots once, and only when the last seat is won" {
 }
 
 test "the tendril twangs higher as it tightens" {
-  var game = Game([], 0), pitches = List<Int>()
+  var game = game_after(0), pitches = List<Int>()
   for _ in 0..6 {
     outcome = hit(edit game)
     pitches.push(answer_to(outcome, game).1)

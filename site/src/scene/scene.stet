@@ -13,7 +13,7 @@ import ./vine { Vine }
 
 const width = 1200.0
 
-live won = session.game.band.size
+live won = session.game.band.songs.size
 
 // A narrow screen can't show the whole bus, so it follows this rattle.
 live subject: Rattle? = match session.stage {
@@ -23,7 +23,7 @@ live subject: Rattle? = match session.stage {
 
 // At the party the bus bounces on its springs, in time with the bullfrog.
 live bounce = if session.stage == :party {
-  (-F64(session.game.band[0].since_note(session.now)) / 200.0).exp()
+  (-F64(session.game.band.songs[0].since_note(session.now)) / 200.0).exp()
 } else {
   0.0
 }
@@ -72,7 +72,7 @@ view Performers() {
   if session.game.rattle() is some(rattle) {
     <Vine key={rattle} rattle={rattle} grip={session.game.grip(rattle)}/>
   }
-  for index, song in session.game.band key index {
+  for index, song in session.game.band.songs key index {
     <Singer rattle={Rattle.all[index]} song={song} now={session.now}/>
   }
   if session.stage == :horn { <Toot/> }
