@@ -13,6 +13,9 @@ const lookahead_ms = 400
 // Faders move this far ahead of the song, so that a rattle's first note is at full volume.
 const fader_lead_ms = 150
 
+// A count-in's last note may be just a step before the one that's due, and gets this long to speak.
+const attack_ms = 10
+
 // One look at the speaker's clock. It has made its sound up to `written`, but that takes a while to
 // come out, and at the page's time `stamp` only `heard` had reached the ear. A browser may stop the
 // sound and its clock, as a phone does for a call.
@@ -137,13 +140,19 @@ pub fn Playhead.judge(edit self, edit game: Game, at: Int) -> Outcome {
 // Where to put the faders now.
 pub fn Playhead.coming_mix(self, game: Game, reading: Reading, spotlight: Rattle?) -> Mix {
   // A count-in doesn't give away a note that's to be played from memory.
-  spec written = reading.written - @origin
-  claim if written >= @judged_from and game.stage(written) is :holding(lead) {
+  spec now = reading.written - @origin
+  claim if now >= @judged_from and game.stage(now) is :holding(lead) {
     result.rattles[Int(lead)].volume == 0
   }
 
-  soon = reading.written - @origin + fader_lead_ms
-  mix_at(game, soon, spotlight: spotlight, is_counting_in: soon < @judged_from + window_ms)
+  written = reading.written - @origin
+  last_step = @judged_from + window_ms - game.bus().step_ms
+  mix_at(
+    game,
+    written + fader_lead_ms,
+    spotlight: spotlight,
+    is_counting_in: written < last_step + attack_ms,
+  )
 }
 
 // The cues to hand over now, with their times on the speaker's clock.

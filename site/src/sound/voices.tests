@@ -10,9 +10,9 @@ test "each voice speaks within 10 ms, doesn't clip, and ends in silence" {
   expect sound.samples.last() == 0.0
 }
 
-test "the rattles are equally loud, and have faded by the next step" {
+test "the rattles are equally loud, and have faded by the next step of the quickest bus" {
   sound = wave_of(:rattle(Rattle.all[each(0..8)]))
-  tail = sound.shaped(time => if time < 0.16 { 0.0 } else { 1.0 })
+  tail = sound.shaped(time => if time < 0.15 { 0.0 } else { 1.0 })
   expect sound.loudness().is_near(0.2, 0.001)
   expect tail.loudness() < 0.06
 }
