@@ -73,7 +73,11 @@ pub fn creature_cues(game: Game, creature: Creature, from: Int, to: Int) -> List
 
   song = game.band.songs.get(Int(creature)) else return []
   song.notes_between(from, to).map(note => {
-    Cue { voice: :creature(creature), at: note.at, pitch: tunes.pitch(creature, note.number) }
+    Cue {
+      voice: :creature(creature),
+      at: note.at,
+      pitch: tunes.pitch(song.bus, creature, note.number),
+    }
   })
 }
 

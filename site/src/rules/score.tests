@@ -1,3 +1,4 @@
+import ./buses { Bus }
 import ./players { game_after, hit }
 
 fn times_of(voice: Voice, cues: [Cue]) -> List<Int> {
@@ -34,4 +35,24 @@ test "the tendril twangs higher as it tightens" {
   }
 
   expect pitches == [-12, -10, -8, -8, -5, -3]
+}
+
+test "each singer opens and closes a phrase on its chord, however early or late it was played" {
+  (bus, chords) = each(
+    (Bus.church, [[5, 9, 0], [0, 4, 7], [7, 11, 2], [0, 4, 7]]),
+    (:tour, [[9, 0, 4], [7, 11, 2], [2, 5, 9], [4, 7, 11]]),
+  )
+  late = each(-120, 0, 120)
+  game = game_after(8, late: late, bus: bus)
+  for phrase in 100..108 {
+    start = phrase * bus.phrase_ms + late
+
+    // The katydid's rasp has no pitch to speak of.
+    for creature in Creature.all.filter(singer => singer != :katydid) {
+      cues = creature_cues(game, creature, start, start + bus.phrase_ms).sorted_by(cue => cue.at)
+      for cue in [cues[0], cues[cues.size - 1]] {
+        expect chords[phrase % 4].has(cue.pitch.floor_mod(12))
+      }
+    }
+  }
 }
