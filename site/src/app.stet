@@ -1,6 +1,7 @@
 // Kudzu Takes the Bus: a rhythm game for one key.
 import widgets/dialog
 import widgets/toasts
+import ./bus_choice
 import ./controls { Controls }
 import ./keepsake
 import ./panel/panel { Panel }
@@ -18,7 +19,12 @@ claim before session.start_over() { dialog.confirm returned true }
 claim before keepsake.erase_band() { dialog.confirm returned true }
 
 // Nothing goes around the rules for saving.
-claim never uses Storage.set except [keepsake.save, keepsake.erase_band, keepsake.save_lag]
+claim never uses Storage.set except [
+  keepsake.save,
+  keepsake.erase_band,
+  keepsake.save_bus,
+  keepsake.save_lag,
+]
 
 view Page() {
   <main
@@ -45,6 +51,7 @@ view Page() {
 // The tap key also starts the game, so nobody has to open their eyes to find a button.
 fn press_key(event: KeyEvent) {
   if event.key == "Escape" { return session.pause() }
+  if event.key is "ArrowLeft" | "ArrowRight" { return bus_choice.press_arrow(event) }
   if not takes_as_tap(event) { return }
   if session.mode == :playing { session.tap(event.time_stamp) } else { session.play() }
 }

@@ -41,8 +41,8 @@ action ask_to_start_over() {
 
   session.pause()
   if await dialog.confirm(
-    "Start over?",
-    detail: "Your band will hop off, and the bus will rattle again.",
+    "Start over on the {session.bus.title.lower_ascii()}?",
+    detail: "Its band will hop off, and it will rattle again. The other buses keep theirs.",
     accept: "Clear the bus",
     is_destructive: true,
   ) {

@@ -1,58 +1,107 @@
-// What outlasts the page: the player's band and lag in the browser's storage, and a friend's band
-// in a link.
+// What outlasts the page: the player's bands, last bus and lag in the browser's storage, and a
+// friend's band in a link.
 import browser
 import json
 import router
 import storage
 import ./rules/band_code
+import ./rules/buses { Bus }
 import ./rules/cast { rattle_count }
 import ./rules/game { Band }
 import ./rules/lag { Lag }
 import ./rules/saving
 
-const band_key = "kudzu-band"
+// Each band has a key of its own, so that no save, however it's timed, can touch another bus's.
+const school_key = "kudzu-band"
+const church_key = "kudzu-church-band"
+const tour_key = "kudzu-tour-band"
 
-// Earlier versions kept the band in :local. That one stands in until another is saved.
-live earlier_band = storage.slot<Text>(band_key, "", from_text: readable_code)
+// Earlier versions kept the school bus's band in :local. That one stands in until another is saved.
+live earlier_band = storage.slot<Text>(school_key, "", from_text: readable_code(:school, _))
 
 // A browser that's killed can lose a minute of saves in any area but this.
-live saved_band =
-  storage.slot<Text>(band_key, @earlier_band.value, from_text: readable_code, area: :unsent)
+live school_band = storage.slot<Text>(
+  school_key,
+  @earlier_band.value,
+  from_text: readable_code(:school, _),
+  area: :unsent,
+)
 
+live church_band =
+  storage.slot<Text>(church_key, "", from_text: readable_code(:church, _), area: :unsent)
+
+live tour_band = storage.slot<Text>(tour_key, "", from_text: readable_code(:tour, _), area: :unsent)
+
+live saved_bus = storage.slot<Text>("kudzu-bus", "")
 live saved_lag = storage.slot<Int>("kudzu-lag", 0)
 
+pub live last_bus: Bus = Bus.from_name(@saved_bus.value) else :school
 pub live lag_ms: Lag = Lag.of(@saved_lag.value) else 0
-pub live own_band: Band = band_code.decode(:school, @saved_band.value) else Band { bus: :school }
 pub live linked_band = decode_whole_band(router.query("band") else "")
 pub live has_broken_link = router.query("band") is not none and @linked_band is none
 
-pub live has_unreadable_band =
-  @saved_band.is_unreadable or (@saved_band.found is none and @earlier_band.is_unreadable)
+pub fn own_band(bus: Bus) -> Band {
+  code = match bus {
+    :school => @school_band.value
+    :church => @church_band.value
+    :tour => @tour_band.value
+  }
 
-// The slot sets aside any text that this refuses, before it saves over it.
-fn readable_code(stored: Str) -> Text? {
-  code = try json.try_decode<Text>(stored)
-  if band_code.decode(:school, code) is none { none } else { code }
+  band_code.decode(bus, code) else Band { bus }
 }
 
-// The slot may not have heard yet of another tab's save.
-fn newest_code() -> Text? { readable_code(try Storage.get(:unsent, band_key)) }
+pub fn has_unreadable_band(bus: Bus) -> Bool {
+  match bus {
+    :school =>
+      @school_band.is_unreadable or (@school_band.found is none and @earlier_band.is_unreadable)
+    :church => @church_band.is_unreadable
+    :tour => @tour_band.is_unreadable
+  }
+}
+
+// The slot sets aside any text that this refuses, before it saves over it.
+fn readable_code(bus: Bus, stored: Str) -> Text? {
+  code = try json.try_decode<Text>(stored)
+  if band_code.decode(bus, code) is none { none } else { code }
+}
 
 fn decode_whole_band(code: Str) -> Band? {
   band = try band_code.decode(:school, code)
   if band.songs.size == rattle_count { band } else { none }
 }
 
-pub fn read_again() { @saved_band.read_again() }
+pub fn read_again() {
+  @school_band.read_again()
+  @church_band.read_again()
+  @tour_band.read_again()
+}
 
 // The slot's `change` may run a handler, which would put `session.tap` beyond the prover.
 pub fn save(won: Band) {
-  var code = newest_code() else copy @earlier_band.value
-  saving.record(edit code, won)
-  @saved_band.set(code)
+  match won.bus {
+    :school => @school_band.set(code_to_save(won, school_key, @earlier_band.value))
+    :church => @church_band.set(code_to_save(won, church_key, ""))
+    :tour => @tour_band.set(code_to_save(won, tour_key, ""))
+  }
 }
 
-pub fn erase_band(shown: Band) { @saved_band.change(code => saving.erase(edit code, shown)) }
+// The slot may not have heard yet of another tab's save, so this reads its key afresh.
+fn code_to_save(won: Band, key: Str, stand_in: Str) -> Text {
+  stored = Storage.get(:unsent, key) else ""
+  var code: Text = readable_code(won.bus, stored) else stand_in
+  saving.record(edit code, won)
+  code
+}
+
+pub fn erase_band(shown: Band) {
+  match shown.bus {
+    :school => @school_band.change(code => saving.erase(edit code, shown))
+    :church => @church_band.change(code => saving.erase(edit code, shown))
+    :tour => @tour_band.change(code => saving.erase(edit code, shown))
+  }
+}
+
+pub fn save_bus(chosen: Bus) { @saved_bus.set(chosen.name) }
 
 pub fn save_lag(measured: Lag) { @saved_lag.set(measured) }
 

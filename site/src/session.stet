@@ -1,5 +1,6 @@
 // The game as it's being played. This joins the rules to the speaker and to the passing frames.
 import ./keepsake
+import ./rules/buses { Bus }
 import ./rules/cast { Rattle }
 import ./rules/game { Band, Game, includes }
 import ./rules/mix { Mix, mix_at }
@@ -15,7 +16,7 @@ pub type Mode = waiting | playing | paused | no_sound
 pub data Tap { at: Int, is_hit: Bool }
 
 pub var mode = Mode.waiting
-pub var game = Game(keepsake.linked_band else keepsake.own_band, 0)
+pub var game = Game(keepsake.linked_band else keepsake.own_band(keepsake.last_bus), 0)
 
 // The time in the song that the player is hearing.
 pub var now = 0
@@ -33,6 +34,9 @@ pub live bus = @game.bus()
 pub live stage = @game.stage(@now)
 pub live levels = mix_at(@game, @now, is_counting_in: @is_counting_in)
 pub live is_counting_in = @now < @position.judged_from
+
+pub live offers_buses = keepsake.linked_band is none
+  and (@mode is :waiting | :paused or (@mode == :playing and @stage == :party))
 
 // Returns false if there's no sound to be had.
 pub fn wake_speaker() -> Bool {
@@ -55,13 +59,20 @@ pub fn pause() {
 
 pub fn start_over() {
   keepsake.erase_band(@game.band)
-  begin_with(keepsake.own_band)
+  begin_with(keepsake.own_band(@bus))
+}
+
+pub fn choose(chosen: Bus) {
+  if not @offers_buses or chosen == @bus { return }
+  keepsake.save_bus(chosen)
+  keepsake.read_again()
+  begin_with(keepsake.own_band(chosen))
 }
 
 // Leaves a friend's band for the player's own bus.
 pub fn go_home() {
   keepsake.forget_link()
-  begin_with(keepsake.own_band)
+  begin_with(keepsake.own_band(@bus))
 }
 
 fn begin_with(band: Band) {
@@ -152,12 +163,12 @@ task mime {
   }
 }
 
-// There's one band for every tab, so a game that's behind it couldn't save what it won.
+// Every tab shares a bus's band, so a game that's behind it couldn't save what it won.
 task follow_saved_band {
-  restart on keepsake.own_band
+  restart on keepsake.own_band(@bus)
 
-  if keepsake.linked_band is none and not includes(@game.band, keepsake.own_band) {
-    begin_with(keepsake.own_band)
+  if keepsake.linked_band is none and not includes(@game.band, keepsake.own_band(@bus)) {
+    begin_with(keepsake.own_band(@bus))
   }
 }
 

@@ -2,7 +2,7 @@
 // Otherwise it starts the game as it lifts, since until then a browser may allow no sound, and the
 // touch may turn out to be a swipe.
 import browser
-import ./panel/button { focus_field }
+import ./panel/button { focus_field, is_dialog_open }
 import ./rules/game { Game }
 import ./session
 import ./sound/speaker { Speaker }
@@ -49,5 +49,5 @@ pub fn cancel_click(event: BasicEvent) {
 
 fn can_start(event: PointerEvent) -> Bool {
   target = browser.event_of(event.handle)?.target?.as<Element>()
-  target?.closest("button") is none and Window.find("dialog[open]", "").is_empty()
+  target?.closest("button") is none and not is_dialog_open()
 }

@@ -16,3 +16,5 @@ pub view Button(children: view(), on.press, ...button) {
 }
 
 pub fn focus_field() { Window.focus("field") }
+
+pub fn is_dialog_open() -> Bool { not Window.find("dialog[open]", "").is_empty() }

@@ -36,7 +36,7 @@ fn greeting() -> (Text, Text) {
   }
 
   won = session.game.band.songs.size
-  if won == 0 and keepsake.has_unreadable_band {
+  if won == 0 and keepsake.has_unreadable_band(session.bus) {
     return ("Your saved band couldn't be read, so here's a fresh bus.", how_to_play)
   }
 

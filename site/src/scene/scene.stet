@@ -32,7 +32,7 @@ pub view Scene() {
   <div
     class="scene"
     role="img"
-    aria-label="An old school bus, with {@won} of its {rattle_count} rattles swallowed by kudzu"
+    aria-label="An old {session.bus.title.lower_ascii()}, with {@won} of its {rattle_count} rattles swallowed by kudzu"
     style.--dusk={F64(@won) / F64(rattle_count)}
   >
     <Sky/>

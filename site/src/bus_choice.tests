@@ -1,0 +1,82 @@
+import test_tabs { css }
+import ./listener {
+  FakeSpeaker, heading, key_of, listen_for, mirror, open_game, open_saved_game, save_of, shown_bus,
+  start_game, tap_along, times_of, turns, wait_for_heading,
+}
+import ./sound/speaker { Speaker }
+
+with test_tabs, Speaker = FakeSpeaker {}
+
+test "the arrows go through school, church and tour, and stop at the ends" {
+  tab = open_game()
+  var shown = List<Bus>()
+  for key in ["left", "alt+right", "right", "right", "right", "left", "left"] {
+    tab.press(key)
+    shown.push(shown_bus(tab))
+  }
+
+  expect shown == [:school, :school, :church, :tour, :tour, :church, :school]
+  expect Speaker.wake.calls.is_empty()
+}
+
+test "the arrows do nothing in play, and a bus that's left while paused loses its turns" {
+  tab = start_game(bus: :tour)
+  _ = tap_along(tab, mirror, [0; 6])
+  tab.press("left")
+  expect shown_bus(tab) == :tour and turns(tab) == 6 and times_of(:effect(:slip)).is_empty()
+  for key in ["escape", "right"] { tab.press(key) }
+  expect shown_bus(tab) == :tour and heading(tab) == "Paused"
+  tab.press("space")
+  expect turns(tab) == 6
+  for key in ["escape", "left", "right"] { tab.press(key) }
+  expect shown_bus(tab) == :tour and tab.is_visible("Start creeping")
+  tab.press("space")
+  expect heading(tab) == "Listen…" and turns(tab) == 0
+}
+
+test "the arrows wait for the party, through the last solo and the horn" {
+  set_time_limit(120s)
+  tab = open_saved_game(8)
+  tab.press("space")
+  for text in ["The band is warming up", "…toot", "The bus is yours"] {
+    wait_for_heading(tab, text)
+    expect shown_bus(tab) == :school
+    tab.press("right")
+  }
+
+  expect shown_bus(tab) == :church and tab.is_visible("Start creeping")
+}
+
+test "the arrows do nothing while a dialog is open" {
+  (opener, closer) = each(("Sound check", "Close"), ("Start over", "Cancel"))
+  tab = open_saved_game(1)
+  tab.click(opener)
+  tab.press("right")
+  tab.click(css("dialog h2"))
+  tab.press("right")
+  tab.click(closer)
+  expect shown_bus(tab) == :school
+  tab.press("right")
+  expect shown_bus(tab) == :church
+}
+
+test "a newly chosen bus has its latest band, even one that this tab hadn't heard of" {
+  tab = open_game()
+  tab.store(:unsent, key_of(:church), save_of(:church, 2), is_heard: false)
+  tab.press("right")
+  expect tab.texts(css(".roster small")) == ["bass, 1 ms late", "washboard, 2 ms late"]
+}
+
+test "the page opens on the bus last chosen, but another tab's choice doesn't move it" {
+  (first, second) = (open_game(), open_game())
+  second.press("right")
+  first.hide()
+  first.show()
+  listen_for(1s)
+  expect shown_bus(first) == :school
+  first.reload()
+  expect shown_bus(first) == :church
+  first.store(:local, "kudzu-bus", `"night"`)
+  first.reload()
+  expect shown_bus(first) == :school
+}
