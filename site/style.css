@@ -20,7 +20,7 @@ body { margin: 0 }
 main {
   position: relative;
   display: grid;
-  grid-template: minmax(11rem, 1fr) auto / minmax(0, 1fr);
+  grid-template: minmax(9.75rem, 1fr) auto / minmax(0, 1fr);
   min-height: 100dvh;
   background: var(--soil);
   color: var(--cream);

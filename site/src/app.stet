@@ -1,7 +1,7 @@
 // Kudzu Takes the Bus: a rhythm game for one key.
 import widgets/dialog
 import widgets/toasts
-import ./bus_choice
+import ./bus_choice { BusChoice }
 import ./controls { Controls }
 import ./keepsake
 import ./panel/panel { Panel }
@@ -39,6 +39,7 @@ view Page() {
   >
     <header>
       <h1>"Kudzu " <span>"Takes the Bus"</span></h1>
+      if session.offers_buses { <BusChoice/> }
       <Controls/>
     </header>
     <Scene/>

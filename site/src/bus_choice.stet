@@ -1,7 +1,18 @@
-// Choosing a bus.
-import ./panel/button { focus_field, is_dialog_open }
+// Choosing a bus, by its button or with the arrow keys.
+import ./panel/button { Button, focus_field, is_dialog_open }
 import ./rules/buses { Bus }
+import ./rules/cast { rattle_count }
 import ./session
+
+pub view BusChoice() {
+  <div class="buses" role="group" aria-label="Choose a bus">
+    for bus in Bus.all {
+      <Button class="plain choice" aria-pressed={bus == session.bus} on.press={session.choose(bus)}>
+        <b>{bus.title}</b> " " <small>"{session.won_on(bus)} of {rattle_count}"</small>
+      </Button>
+    }
+  </div>
+}
 
 // With Alt or the like, an arrow is the browser's Back or Forward.
 pub fn press_arrow(event: KeyEvent) {

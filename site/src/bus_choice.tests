@@ -1,7 +1,7 @@
-import test_tabs { css }
+import test_tabs { BrowserTab, css }
 import ./listener {
-  FakeSpeaker, heading, key_of, listen_for, mirror, open_game, open_saved_game, save_of, shown_bus,
-  start_game, tap_along, times_of, turns, wait_for_heading,
+  FakeSpeaker, heading, key_of, listen_for, mirror, open_game, open_saved_game, progress, save_of,
+  shown_bus, start_game, tap_along, times_of, turns, wait_for_heading,
 }
 import ./sound/speaker { Speaker }
 
@@ -79,4 +79,65 @@ test "the page opens on the bus last chosen, but another tab's choice doesn't mo
   first.store(:local, "kudzu-bus", `"night"`)
   first.reload()
   expect shown_bus(first) == :school
+}
+
+fn choice(title: Str) -> Text { css(".choice", showing: title) }
+
+test "all three buses are offered with how far each has got, except during play" {
+  tab = open_game()
+  expect tab.texts(css(".choice")) == ["School bus 0 of 8", "Church bus 0 of 8", "Tour bus 0 of 8"]
+  tab.store(:unsent, key_of(:school), save_of(:school, 3))
+  tab.store(:unsent, key_of(:tour), save_of(:tour, 5))
+  tab.click(choice("Tour bus"))
+  expect tab.texts(css(`.choice[aria-pressed="true"]`)) == ["Tour bus 5 of 8"]
+  tab.press("space")
+  expect shown_bus(tab) == :tour and progress(tab).is_empty()
+  tab.press("escape")
+  expect progress(tab) == ["3 of 8", "0 of 8", "5 of 8"]
+}
+
+test "after an arrow, Space starts the new bus even if a choice had the focus" {
+  tab = open_game()
+  tab.press_in(choice("School bus"), "right")
+  tab.press("space")
+  expect shown_bus(tab) == :church and heading(tab) == "Listen…"
+}
+
+test "a touch on the shown bus leaves its party going, and one on another doesn't start that" {
+  set_time_limit(120s)
+  tab = open_saved_game(8)
+  tab.press("space")
+  wait_for_heading(tab, "The bus is yours")
+  tab.tap(choice("School bus"))
+  expect heading(tab) == "The bus is yours" and times_of(:effect(:rustle)).is_empty()
+  expect tab.stored(:local, "kudzu-bus") is none
+  tab.tap(choice("Church bus"))
+  expect shown_bus(tab) == :church and tab.is_visible("Start creeping")
+}
+
+fn expect_to_fit_phones(tab: BrowserTab) {
+  for (width, height) in [(360, 640), (375, 560), (844, 360), (640, 340)] {
+    tab.resize(width, height)
+    expect not tab.overflows_horizontally(css("html"))
+    expect tab.bounding_box(css("main")).height == F64(height)
+    buses = tab.bounding_box(css(".buses"))
+    expect not tab.bounding_boxes(css(".controls button, h1 span, .panel"))
+      .any(box => box.overlaps(buses))
+  }
+}
+
+test "the choice fits a phone either way up, while waiting, at the party and paused" {
+  set_time_limit(120s)
+  tab = open_saved_game(8)
+  for key in ["right", "left"] {
+    tab.press(key)
+    expect_to_fit_phones(tab)
+  }
+
+  tab.press("space")
+  wait_for_heading(tab, "The bus is yours")
+  tab.click("Give the katydid a solo")
+  expect_to_fit_phones(tab)
+  tab.press("escape")
+  expect_to_fit_phones(tab)
 }

@@ -148,6 +148,8 @@ pub fn shown_bus(tab: BrowserTab) -> Bus {
     else panic("no bus shows")
 }
 
+pub fn progress(tab: BrowserTab) -> List<Text> { tab.texts(css(".buses small")) }
+
 pub fn turns(tab: BrowserTab) -> Int { tab.count(css(".turn.done")) }
 
 pub fn wait_for_heading(tab: BrowserTab, text: Str) {

@@ -62,6 +62,10 @@ pub fn start_over() {
   begin_with(keepsake.own_band(@bus))
 }
 
+pub fn won_on(which: Bus) -> Int {
+  if which == @bus { @game.band.songs.size } else { keepsake.own_band(which).songs.size }
+}
+
 pub fn choose(chosen: Bus) {
   if not @offers_buses or chosen == @bus { return }
   keepsake.save_bus(chosen)

@@ -35,4 +35,8 @@ p { margin: 0.25rem 0 0; color: var(--sage); font-size: 1rem; text-wrap: balance
 @media (max-height: 520px) {
   .panel { gap: 0; padding-bottom: 0 }
   p { margin: 0; font-size: 0.85rem }
+
+  /* This makes room for the line-up. */
+  .partying { display: flex; justify-content: center; min-height: 2.75rem }
+  .partying .actions { flex: none }
 }

@@ -19,7 +19,7 @@ pub view Panel() {
         if how_to_start() is some(prompt) { " " <span class="prompt">{prompt}</span> }
       </p>
     </div>
-    <div class="middle">
+    <div class="middle" class.partying={session.stage == :party}>
       if session.mode == :playing { <Timing/> }
       <Actions/>
     </div>

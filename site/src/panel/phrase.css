@@ -1,4 +1,4 @@
-.phrase { width: min(40rem, 100%); overflow: visible; stroke-linecap: round }
+.phrase { width: min(40rem, 100%); min-width: 0; overflow: visible; stroke-linecap: round }
 .runner { stroke: #335c42; stroke-width: 3 }
 .ring { fill: var(--soil); stroke: var(--amber); stroke-width: 4 }
 .hit { fill: var(--shoot); stroke: var(--soil); stroke-width: 1.5 }

@@ -42,5 +42,11 @@ small { color: var(--sage); font-size: 0.75rem }
 
 /* A phone on its side has room for the line-up only when there's something to press in it. */
 @media (max-height: 520px) {
+  .roster { grid-template-columns: repeat(8, minmax(0, 1fr)) }
   .roster:not(:has([aria-pressed])) { display: none }
+}
+
+@media (max-width: 760px) and (max-height: 520px) {
+  .member { height: 3.5rem }
+  b { display: none }
 }
