@@ -1,7 +1,8 @@
 import test_tabs { css }
 import ./listener {
   FakeSpeaker, full_band, heading, listen_for, listen_to, mirror, open_game, open_saved_game,
-  start_game, tap_along, times_of, wait_for_heading,
+  key_of, notes_during, progress, save_of, shown_bus, turns, wait_until, start_game, tap_along,
+  times_of, wait_for_heading,
 }
 import ./sound/speaker { Speaker }
 
@@ -145,4 +146,132 @@ test "a saved band that can't be read is owned up to, and isn't destroyed by the
   expect tab.stored(:unsent, "kudzu-band.unread") == damaged
   tab.reload()
   expect heading(tab) == "Welcome back"
+}
+
+test "a band from before is the school bus's, and outlasts winning and clearing the church bus" {
+  set_time_limit(120s)
+  tab = open_game()
+  tab.store(if each(true, false) { :unsent } else { :local }, "kudzu-band", save_of(:school, 3))
+  tab.reload()
+  expect shown_bus(tab) == :school and progress(tab) == ["3 of 8", "0 of 8", "0 of 8"]
+  for key in ["right", "space"] { tab.press(key) }
+  listen_to(mirror, 4)
+  _ = tap_along(tab, mirror, [7; 16])
+  wait_for_heading(tab, "Tap along with the creaking stop arm")
+  _ = tap_along(tab, :rattle(:stop_arm), [9; 16])
+  tab.reload()
+  expect shown_bus(tab) == :church and progress(tab) == ["3 of 8", "2 of 8", "0 of 8"]
+  expect tab.texts(css(".roster small")) == ["bass, 7 ms late", "washboard, 9 ms late"]
+  tab.click("Start over")
+  expect tab.is_visible("Start over on the church bus?")
+  tab.click("Clear the bus")
+  tab.reload()
+  expect progress(tab) == ["3 of 8", "0 of 8", "0 of 8"]
+  croaks = notes_during(:creature(:bullfrog), () => {
+    for key in ["left", "space"] { tab.press(key) }
+    listen_for(3s)
+  })
+
+  start = times_of(:creature(:field_cricket))[0] - 320
+  expect croaks[..4].map(at => at - start) == [650, 1300, 1950, 2540]
+  expect times_of(:creature(:katydid))[..3].map(at => at - start) == [600, 930, 1900]
+  expect times_of(:creature(:field_cricket))[..4].map(at => at - start) == [320, 960, 1600, 2240]
+}
+
+test "starting over names the bus that's shown, and clears only that" {
+  shown = each(Bus.school, :church, :tour)
+  tab = open_saved_game(2, bus: shown)
+  for bus in Bus.all { tab.store(:unsent, key_of(bus), save_of(bus, 2)) }
+  tab.click("Start over")
+  expect tab.is_visible("Start over on the {shown.name} bus?")
+  tab.click("Clear the bus")
+  for bus in Bus.all {
+    expect tab.stored(:unsent, key_of(bus)) == save_of(bus, if bus == shown { 0 } else { 2 })
+  }
+}
+
+test "only a save on its own bus interrupts a tab" {
+  set_time_limit(120s)
+  shown = each(Bus.school, :church, :tour)
+  tab = start_game(bus: shown)
+  _ = tap_along(tab, mirror, [0; 5])
+  for bus in Bus.all.filter(other => other != shown) {
+    tab.store(:unsent, key_of(bus), save_of(bus, 1))
+  }
+
+  expect heading(tab) == "Tap along with the loose mirror" and turns(tab) == 5
+  tab.store(:unsent, key_of(shown), save_of(shown, 1))
+  expect heading(tab) == "Welcome back" and shown_bus(tab) == shown
+}
+
+test "two tabs that play different buses at the same time each keep what they win" {
+  set_time_limit(120s)
+  church = start_game(bus: :church)
+  church_start = tap_along(church, mirror, [0; 5])[0]
+  tour = open_game()
+  for key in ["right", "space"] { tour.press(key) }
+
+  // The tabs share the fake speaker, so these taps go by the clock. A song starts 400 ms ahead.
+  tour_start = Speaker.read_clock().written + 400 + 2100
+  var taps = List<(Int, Bool)>()
+  for phrase in 0..4 {
+    for onset in [5, 605, 1205] { taps.push((tour_start + 2100 * phrase + onset, false)) }
+    for onset in [11, 1031, 1541, 2561] {
+      taps.push((church_start + 3060 * (phrase + 2) + onset, true))
+    }
+  }
+
+  for (at, is_church) in taps.sorted() {
+    wait_until(at)
+    if is_church { church.press("space") } else { tour.press("space") }
+    expect not church.is_visible("Start creeping")
+  }
+
+  expect shown_bus(church) == :church and heading(church) == "Swallowed!"
+  third = open_game()
+  expect progress(third) == ["0 of 8", "1 of 8", "1 of 8"]
+  expect third.texts(css(".roster small")) == ["bass, 5 ms late"]
+  third.press("left")
+  expect third.texts(css(".roster small")) == ["bass, 11 ms late"]
+}
+
+test "an old tab on a new bus neither overwrites nor erases a band that it hadn't heard of" {
+  set_time_limit(120s)
+  bus = each(Bus.church, :tour)
+  tab = start_game(bus: bus)
+  tab.store(:unsent, key_of(bus), save_of(bus, 2), is_heard: false)
+  _ = tap_along(tab, mirror, List.filled(if bus == :tour { 12 } else { 16 }, 0))
+  expect times_of(:effect(:gulp)).size == 1 and tab.stored(:unsent, key_of(bus)) == save_of(bus, 2)
+  tab.store(:unsent, key_of(bus), save_of(bus, 3), is_heard: false)
+  for button in ["Start over", "Clear the bus"] { tab.click(button) }
+  expect tab.stored(:unsent, key_of(bus)) == save_of(bus, 3)
+}
+
+test "a save that can't be read is owned up to on its own bus, and the others still open" {
+  damaged = each(Bus.school, :church, :tour)
+  tab = open_game()
+  for bus in Bus.all { tab.store(:unsent, key_of(bus), save_of(bus, 2)) }
+  tab.store(:unsent, key_of(damaged), `"0.640"`)
+  tab.reload()
+  for bus in Bus.all {
+    expect heading(tab)
+      == if bus == damaged {
+        "Your saved band couldn't be read, so here's a fresh bus."
+      } else {
+        "Welcome back"
+      }
+
+    tab.press("right")
+  }
+
+  expect tab.stored(:unsent, key_of(damaged)) == `"0.640"`
+}
+
+test "a band that there was no room to save isn't lost by looking at another bus" {
+  set_time_limit(120s)
+  tab = start_game()
+  tab.set_storage_full(true)
+  _ = tap_along(tab, mirror, [4; 16])
+  for key in ["escape", "right", "left"] { tab.press(key) }
+  expect tab.texts(css(".roster small")) == ["bass, 4 ms late"]
 }

@@ -95,6 +95,13 @@ pub fn times_of(voice: Voice) -> List<Int> {
   cues.filter(cue => cue.voice == voice).map(cue => cue.at).sorted()
 }
 
+// Runs the steps, and returns the times of the notes that they cue for a voice.
+pub fn notes_during(voice: Voice, steps: fn()) -> List<Int> {
+  earlier = times_of(voice).size
+  steps()
+  times_of(voice)[earlier..]
+}
+
 pub fn last_mix() -> Mix {
   last = Speaker.set_mix.calls.last() else panic("nothing has been mixed")
   last.args.mix
@@ -176,12 +183,12 @@ pub fn open_saved_game(won: Int, bus: Bus = :school) -> BrowserTab {
   tab
 }
 
-// Starts a game, and listens to the count-in's four knocks of the mirror.
+// Starts a game, and listens to the count-in's knocks of the mirror.
 pub fn start_game(bus: Bus = :school) -> BrowserTab {
   tab = open_game()
   for _ in 0..Int(bus) { tab.press("right") }
   tab.click("Start creeping")
-  listen_to(mirror, 4)
+  listen_to(mirror, Rattle.mirror.rhythm(bus).onsets.size)
   tab
 }
 
