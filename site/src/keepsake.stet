@@ -6,9 +6,9 @@ import router
 import storage
 import ./rules/band_code
 import ./rules/buses { Bus }
-import ./rules/cast { rattle_count }
 import ./rules/game { Band }
 import ./rules/lag { Lag }
+import ./rules/links { Link, link_of }
 import ./rules/saving
 
 // Each band has a key of its own, so that no save, however it's timed, can touch another bus's.
@@ -37,8 +37,12 @@ live saved_lag = storage.slot<Int>("kudzu-lag", 0)
 
 pub live last_bus: Bus = Bus.from_name(@saved_bus.value) else :school
 pub live lag_ms: Lag = Lag.of(@saved_lag.value) else 0
-pub live linked_band = decode_whole_band(router.query("band") else "")
-pub live has_broken_link = router.query("band") is not none and @linked_band is none
+
+pub live linked_band =
+  Link { bus_name: router.query("bus"), code: router.query("band") else "" }.band()
+
+pub live has_link = router.query("bus") is not none or router.query("band") is not none
+pub live has_broken_link = @has_link and @linked_band is none
 
 pub fn own_band(bus: Bus) -> Band {
   code = match bus {
@@ -63,11 +67,6 @@ pub fn has_unreadable_band(bus: Bus) -> Bool {
 fn readable_code(bus: Bus, stored: Str) -> Text? {
   code = try json.try_decode<Text>(stored)
   if band_code.decode(bus, code) is none { none } else { code }
-}
-
-fn decode_whole_band(code: Str) -> Band? {
-  band = try band_code.decode(:school, code)
-  if band.songs.size == rattle_count { band } else { none }
 }
 
 pub fn read_again() {
@@ -106,7 +105,9 @@ pub fn save_bus(chosen: Bus) { @saved_bus.set(chosen.name) }
 pub fn save_lag(measured: Lag) { @saved_lag.set(measured) }
 
 pub fn link_to(band: Band) -> Text {
-  "{window.location.origin}{window.location.pathname}?band={band_code.encode(band)}"
+  link = link_of(band)
+  bus_part = link.bus_name.map(name => "bus={name}&") else ""
+  "{window.location.origin}{window.location.pathname}?{bus_part}band={link.code}"
 }
 
 pub fn forget_link() { router.replace("?") }

@@ -67,16 +67,17 @@ pub fn won_on(which: Bus) -> Int {
 }
 
 pub fn choose(chosen: Bus) {
-  if not @offers_buses or chosen == @bus { return }
+  if @offers_buses and chosen != @bus { board(chosen) }
+}
+
+// Leaves a friend's band for the player's own bus of that kind.
+pub fn go_home() { board(@bus) }
+
+fn board(chosen: Bus) {
+  if keepsake.has_link { keepsake.forget_link() }
   keepsake.save_bus(chosen)
   keepsake.read_again()
   begin_with(keepsake.own_band(chosen))
-}
-
-// Leaves a friend's band for the player's own bus.
-pub fn go_home() {
-  keepsake.forget_link()
-  begin_with(keepsake.own_band(@bus))
 }
 
 fn begin_with(band: Band) {
