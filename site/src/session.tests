@@ -111,3 +111,13 @@ test "a count-in's free tap doesn't pay for the note after it" {
   expect times_of(:effect(:rustle)).size == 1 and turns(tab) == 8
   expect turns_at(tab, note + 400) == 7
 }
+
+test "on the tour bus a hit is still within 120 ms, and a near miss within 240" {
+  (late, left) = each((120, 7), (121, 5), (240, 5), (241, 4))
+  tab = start_game(bus: :tour)
+  taps = tap_along(tab, mirror, [0; 6])
+  expect taps.map(at => at - taps[0]) == [0, 600, 1200, 2100, 2700, 3300] and turns(tab) == 6
+  note = taps[0] + 4200
+  tap_at(tab, note + late)
+  expect turns_at(tab, note + 400) == left
+}

@@ -56,3 +56,14 @@ test "a sound check doesn't measure taps against a speaker that has stopped" {
   _ = tap_along(tab, :effect(:knock), [250; 8])
   expect tab.stored(:local, "kudzu-lag") == "250"
 }
+
+test "a sound check on one bus serves the others" {
+  tab = open_game()
+  tab.click("Sound check")
+  _ = tap_along(tab, :effect(:knock), [250; 8])
+  tab.click("Close")
+  for key in ["right", "right", "space"] { tab.press(key) }
+  listen_to(mirror, 3)
+  _ = tap_along(tab, mirror, [250; 12])
+  expect tab.texts(css(".roster small")) == ["bass, dead on"]
+}

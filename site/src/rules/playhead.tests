@@ -96,3 +96,25 @@ test "a tight rattle is heard as each note of a count-in starts, and not at the 
     _ = hit(edit game)
   }
 }
+
+test "the church bus's bullfrog is still in place ten minutes and a pause later" {
+  var game = game_after(0, bus: :church), playhead = Playhead(), cues = List<Cue>()
+  for _ in 0..12 { _ = hit(edit game) }
+  for late in [30, -40, 0, 120] { _ = hit(edit game, late: late) }
+  for written in 0..600_000 by 200 {
+    game.pass_time(playhead.follow(edit game, reading_at(written), 5000, 0))
+    _ = playhead.next_cues(game, reading_at(written))
+  }
+
+  playhead.resume(edit game, reading_at(654_321))
+  for written in 654_321..664_321 by 200 {
+    cues.append(playhead.next_cues(game, reading_at(written)))
+  }
+
+  // The drip's first three notes mark the start of a phrase.
+  drips = cues.filter(cue => cue.voice == :rattle(:drip)).map(cue => cue.at)
+  start = drips.first_where(at => drips.has(at + 510) and drips.has(at + 850))
+    else panic("the drip has stopped")
+  croaks = cues.filter(cue => cue.voice == :creature(:bullfrog)).map(cue => cue.at - start)
+  expect croaks.filter(at => 0 <= at < 3060) == [30, 980, 1530, 2670]
+}
