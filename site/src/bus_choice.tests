@@ -1,8 +1,9 @@
 import test_tabs { BrowserTab, css }
 import ./listener {
-  FakeSpeaker, heading, key_of, listen_for, mirror, open_game, open_saved_game, progress, save_of,
-  shown_bus, start_game, tap_along, times_of, turns, wait_for_heading,
+  FakeSpeaker, heading, key_of, listen_for, listen_to, mirror, open_game, open_saved_game, progress,
+  save_of, shown_bus, start_game, tap_along, times_of, turns, wait_for_heading,
 }
+import ./rules/cast { Creature }
 import ./sound/speaker { Speaker }
 
 with test_tabs, Speaker = FakeSpeaker {}
@@ -140,4 +141,40 @@ test "the choice fits a phone either way up, while waiting, at the party and pau
   expect_to_fit_phones(tab)
   tab.press("escape")
   expect_to_fit_phones(tab)
+}
+
+test "the party invites you to the first bus that's unfinished, if there is one" {
+  set_time_limit(120s)
+  tab = open_saved_game(8, bus: :church)
+  tab.store(:unsent, key_of(:tour), save_of(:tour, 7))
+  tab.press("space")
+  wait_for_heading(tab, "The bus is yours")
+  expect tab.texts(css(".prompt")) == ["Try the school bus next."]
+  tab.store(:unsent, key_of(:school), save_of(:school, 8))
+  expect tab.texts(css(".prompt")) == ["Try the tour bus next."]
+  tab.store(:unsent, key_of(:tour), save_of(:tour, 8))
+  expect tab.count(css(".prompt")) == 0 and heading(tab) == "The bus is yours"
+}
+
+fn notes_sung() -> List<Int> {
+  Creature.all.map(creature => times_of(:creature(creature)).size)
+}
+
+test "a finished band stays on its own bus, and toots once more when you come back" {
+  set_time_limit(120s)
+  tab = open_saved_game(7)
+  tab.press("space")
+  wait_for_heading(tab, "Tap along with the spring in the last seat")
+  _ = tap_along(tab, :rattle(:spring), [0; 28])
+  wait_for_heading(tab, "The bus is yours")
+  expect times_of(:effect(:horn)).size == 1 and tab.is_visible("Try the church bus next.")
+  tab.click(choice("Church bus"))
+  at_the_party = notes_sung()
+  tab.press("space")
+  listen_to(mirror, 8)
+  expect notes_sung() == at_the_party
+  for key in ["escape", "left", "space"] { tab.press(key) }
+  wait_for_heading(tab, "The bus is yours")
+  for index, count in notes_sung() { expect count > at_the_party[index] }
+  expect times_of(:effect(:horn)).size == 2
 }

@@ -52,6 +52,7 @@ test "a friend's tour bus plays in seven, offers no other, and changes nothing t
     wait_for_heading(tab, text)
     tab.press("left")
     expect shown_bus(tab) == :tour and progress(tab).is_empty()
+    expect not tab.is_visible("Try the school bus next.")
   }
 
   croaks = times_of(:creature(:bullfrog))

@@ -1,5 +1,6 @@
 // A heading and a hint, which say what's happening and what to do.
 import ../keepsake
+import ../rules/buses { Bus }
 import ../rules/cast { rattle_count }
 import ../rules/game { Stage }
 import ../session
@@ -13,12 +14,18 @@ pub fn caption() -> (Text, Text) {
   }
 }
 
-pub fn how_to_start() -> Text? {
+pub fn what_next() -> Text? {
   match session.mode {
     :waiting => "Press Space or touch anywhere to start."
     :paused => "Press Space or touch anywhere to carry on."
+    :playing if session.offers_buses => invitation()
     :playing | :no_sound => none
   }
+}
+
+fn invitation() -> Text? {
+  unfinished = try Bus.all.first_where(bus => session.won_on(bus) < rattle_count)
+  "Try the {unfinished.title.lower_ascii()} next."
 }
 
 fn greeting() -> (Text, Text) {

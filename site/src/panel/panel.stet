@@ -4,7 +4,7 @@ import widgets/toasts
 import ../keepsake
 import ../session
 import ./button { Button }
-import ./caption { caption, how_to_start }
+import ./caption { caption, what_next }
 import ./phrase { Attempt, Recording, Tightness }
 import ./roster { Roster }
 import ../rules/cast { Rattle }
@@ -16,7 +16,7 @@ pub view Panel() {
       <h2>{heading}</h2>
       <p>
         <span>{hint}</span>
-        if how_to_start() is some(prompt) { " " <span class="prompt">{prompt}</span> }
+        if what_next() is some(prompt) { " " <span class="prompt">{prompt}</span> }
       </p>
     </div>
     <div class="middle" class.partying={session.stage == :party}>
