@@ -1,14 +1,21 @@
 // The parts of the bus that keep still. It faces left, in a picture that's 1200 by 560.
+import ../rules/buses
+
+table lettering(bus: buses.Bus) -> Str {
+  :school => "MAGNOLIA COUNTY SCHOOLS"
+  :church => "SWEET GUM BAPTIST CHURCH"
+  :tour   => "THE BOLL WEEVILS ON TOUR"
+}
 
 pub const window_count = 5
 
 pub fn window_left(window: Int) -> Int { 330 + 148 * window }
 
 // Windows light up from the front, as creatures move in behind them.
-pub view Bus(lit_windows: Int) {
-  <g class="paint">
+pub view Bus(bus: buses.Bus, lit_windows: Int) {
+  <g class="paint {bus.name}">
     <Body/>
-    <Trim/>
+    <Trim bus={bus}/>
     <Wheel x={212}/>
     <Wheel x={884}/>
   </g>
@@ -35,9 +42,9 @@ pub view Bus(lit_windows: Int) {
 
 view Body() {
   <rect x="130" y="430" width="940" height="32" fill="#1d1a21"/>
-  <path d="M104 446V366q0-38 40-43l128-11 26-112q7-32 44-32h700q48 0 48 50v228Z" fill="#f7b21b"/>
-  <path d="M299 196q8-28 43-28h700q34 0 44 28Z" fill="#fdeec4"/>
-  <path d="M104 412h986v34H104Z" fill="#dd9214"/>
+  <path d="M104 446V366q0-38 40-43l128-11 26-112q7-32 44-32h700q48 0 48 50v228Z" class="coat"/>
+  <path d="M299 196q8-28 43-28h700q34 0 44 28Z" class="roof"/>
+  <path d="M104 412h986v34H104Z" class="skirt"/>
   <path
     d="M280 308l22-96h14v96Z"
     fill="#8fc0c4"
@@ -48,7 +55,7 @@ view Body() {
   <path
     d="M124 342q8-9 26-10l112-10"
     fill="none"
-    stroke="#ffd968"
+    class="shine"
     stroke-width="5"
     stroke-linecap="round"
   />
@@ -58,12 +65,12 @@ view Body() {
   />
 }
 
-view Trim() {
-  <g stroke="#26202b" stroke-linecap="round">
+view Trim(bus: buses.Bus) {
+  <g class="stripes" stroke-linecap="round">
     <path d="M304 328h784M304 386h784M304 412h500M964 412h124" stroke-width="6"/>
     <path d="M284 316v128M206 344h54M206 354h54" stroke-width="3" opacity="0.35"/>
   </g>
-  <text x="780" y="367">"MAGNOLIA COUNTY SCHOOLS"</text>
+  <text x="780" y="367">{lettering(bus)}</text>
   <rect x="96" y="378" width="14" height="48" rx="4" fill="#8b929a"/>
   <path d="M116 350h-12a13 13 0 0 0 0 26h12Z" fill="#fff8dc" stroke="#8b929a" stroke-width="3"/>
   <g fill="#26202b">
@@ -79,9 +86,9 @@ view Trim() {
 
 view Wheel(x: Int) {
   <g transform="translate({x} 448)">
-    <path d="M-70-2a70 70 0 0 1 140 0" fill="#151218" stroke="#c9820f" stroke-width="7"/>
+    <path d="M-70-2a70 70 0 0 1 140 0" fill="#151218" class="arch" stroke-width="7"/>
     <circle r="57" fill="#2e2a33"/>
-    <circle r="32" fill="#e0a020" stroke="#1d1a21" stroke-width="4"/>
+    <circle r="32" class="hub" stroke="#1d1a21" stroke-width="4"/>
     <circle
       r="20"
       fill="none"

@@ -43,7 +43,7 @@ pub view Scene() {
     >
       <Layer><Distance/></Layer>
       <div class="springs" style.scale="1 {1.0 - 0.025 * @bounce}">
-        <Layer><Bus lit_windows={@won - (rattle_count - window_count)}/></Layer>
+        <Layer><Bus bus={session.bus} lit_windows={@won - (rattle_count - window_count)}/></Layer>
         <Layer><LooseParts/></Layer>
         <div class="shaded"><Layer><Kudzu/></Layer></div>
         <Layer><Performers/></Layer>

@@ -38,3 +38,15 @@ test "each creature that's been won is on the bus, and a frog's throat swells as
 
   expect 12.0 < widths[0] < 13.0 and widths[1] > 26.0
 }
+
+test "each bus has its own paint and lettering" {
+  tab = open_saved_game(0)
+  for (paint, words) in [
+    (".school", "MAGNOLIA COUNTY SCHOOLS"),
+    (".church", "SWEET GUM BAPTIST CHURCH"),
+    (".tour", "THE BOLL WEEVILS ON TOUR"),
+  ] {
+    expect tab.texts(css(".paint{paint} text")) == [words]
+    tab.press("right")
+  }
+}
