@@ -159,12 +159,13 @@ task blow {
   }
 }
 
-// A browser won't make a sound until it's asked, so at first the bus only mimes.
+// A browser won't make a sound until it's asked, so at first the bus only mimes. It goes
+// round two phrases, since a sway takes two beats, and a phrase may have an odd number.
 task mime {
   run while @mode == :waiting
 
   loop {
-    @now = (await Window.next_frame()).to_int_clamped() % @bus.phrase_ms
+    @now = (await Window.next_frame()).to_int_clamped() % (2 * @bus.phrase_ms)
   }
 }
 

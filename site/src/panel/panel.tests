@@ -3,6 +3,7 @@ import ../listener {
   FakeSpeaker, full_band, last_mix, listen_for, mirror, open_game, open_saved_game, start_game,
   tap_along, times_of, wait_for_heading,
 }
+import ../rules/buses { Bus }
 import ../sound/speaker { Speaker }
 
 with test_tabs, Speaker = FakeSpeaker {}
@@ -71,4 +72,9 @@ test "every opening caption, and the paused one, says to press Space or touch an
   expect not tab.is_visible(to_start) and not tab.is_visible(to_carry_on)
   tab.press("escape")
   expect tab.is_visible(to_carry_on)
+}
+
+test "the strip has a tick for each of its bus's beats" {
+  (bus, ticks) = each((Bus.school, 4), (:church, 6), (:tour, 3))
+  expect start_game(bus: bus).count(css(".runner")) == 1 + ticks
 }

@@ -1,7 +1,7 @@
 // One phrase drawn from left to right, with a ring for each of a rattle's notes and a mark for each
 // tap.
 import ../rules/cast { Rattle }
-import ../rules/rhythm { Rhythm, beat_ms }
+import ../rules/rhythm { Rhythm }
 import ../rules/takes { onset_of }
 import ../rules/tendril { Tendril, window_ms }
 import ../session
@@ -19,10 +19,11 @@ pub view Attempt(rattle: Rattle) {
     for index, tap in session.recent_taps key index {
       <g
         opacity={
-          (2.5 - 2.5 * F64(session.now - tap.at) / F64(session.bus.phrase_ms - beat_ms)).clamp(
-            0.0,
-            1.0,
-          )
+          (
+            2.5
+              - 2.5 * F64(session.now - tap.at)
+                / F64(session.bus.phrase_ms - session.bus.beat_start(1))
+          ).clamp(0.0, 1.0)
         }
       >
         if tap.is_hit { <Hit time={tap.at}/> } else { <Miss time={tap.at}/> }
@@ -41,8 +42,8 @@ pub view Recording(rattle: Rattle, song: Rhythm) {
 view Phrase(label: Str, children: view()) {
   <svg class="phrase" viewBox="0 -22 640 44" role="img" aria-label={label}>
     <path class="runner" d="M0 0H640"/>
-    for beat in 0..session.bus.phrase_ms by beat_ms {
-      <path class="runner" d="M{x_of(beat)} -7v14"/>
+    for beat in 0..session.bus.beat_count() {
+      <path class="runner" d="M{x_of(session.bus.beat_start(beat))} -7v14"/>
     }
     children()
     <circle class="now" cx={x_of(session.now)} r="5"/>

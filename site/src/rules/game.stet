@@ -1,7 +1,7 @@
 // The whole game: the creatures that have been won, and the tendril on the next rattle.
 import ./buses { Bus }
 import ./cast { Rattle, rattle_count }
-import ./rhythm { Rhythm, beat_ms, phrase_start }
+import ./rhythm { Rhythm, phrase_start }
 import ./takes { is_take_of, repeats_taps, take_from }
 import ./tendril { Tendril, window_ms }
 
@@ -29,7 +29,7 @@ pub type Outcome = unjudged | missed | wound | tightened | held | swallowed
 // A solo names the rattle that has just been swallowed.
 pub type Stage = winding(Rattle) | holding(Rattle) | solo(Rattle) | horn | party
 
-const horn_ms = 3 * beat_ms
+const horn_beats = 3
 
 pub type Game {
   pub readonly band: Band,
@@ -88,7 +88,7 @@ pub fn Game.stage(self, now: Int) -> Stage {
     return :solo(Rattle.all[@band.songs.size - 1])
   }
 
-  has_tooted = now >= @solo_ends.saturating_add(horn_ms)
+  has_tooted = now >= @solo_ends.saturating_add(@bus().beat_start(horn_beats))
   tendril = @tendril else return if has_tooted { :party } else { :horn }
   rattle = Rattle.all[@band.songs.size]
   if tendril.is_tight() { :holding(rattle) } else { :winding(rattle) }

@@ -67,8 +67,9 @@ test "no fumbling disturbs the creatures, or stops the next from being won" (gap
 }
 
 test "the last solo is followed by the horn, and then the party" {
-  game = game_after(8)
-  stages = [-1, 0, 1919, 1920].map(offset => game.stage(game.solo_ends + offset))
+  (bus, three_beats) = each((Bus.school, 1920), (:church, 1530), (:tour, 2100))
+  game = game_after(8, bus: bus)
+  stages = [-1, 0, three_beats - 1, three_beats].map(offset => game.stage(game.solo_ends + offset))
   expect stages == [:solo(:spring), :horn, :horn, :party]
 }
 

@@ -2,8 +2,6 @@
 // milliseconds on the song's clock, so there's no rounding that could build up into drift.
 import ./buses { Bus }
 
-pub const beat_ms = 4 * Bus.school.step_ms
-
 // Each onset is a note's distance from the start of the bus's phrase.
 pub data Rhythm { bus: Bus, onsets: List<Int> } where onsets.size > 0
 

@@ -2,6 +2,7 @@ import test_tabs { css }
 import ../listener {
   FakeSpeaker, listen_for, mirror, next_note, open_saved_game, start_game, tap_along, wait_until,
 }
+import ../rules/buses
 import ../sound/speaker { Speaker }
 
 with test_tabs, Speaker = FakeSpeaker {}
@@ -49,4 +50,20 @@ test "each bus has its own paint and lettering" {
     expect tab.texts(css(".paint{paint} text")) == [words]
     tab.press("right")
   }
+}
+
+test "the singers sway from side to side on their own bus's beats" {
+  set_time_limit(120s)
+  (bus, beats) = each((buses.Bus.church, [510, 1020, 1530, 2040]), (:tour, [600, 1200, 2100, 2700]))
+  tab = open_saved_game(1, bus: bus)
+  tab.press("space")
+  tab.set_frame_rate(60)
+  start = Speaker.read_clock().written + 400
+  var leans = List<Text>()
+  for beat in beats {
+    wait_until(start + beat + 8)
+    leans.push(tab.attribute(css(".scene .dancer"), "transform") else "")
+  }
+
+  expect leans == ["skewX(-5)", "skewX(5)", "skewX(-5)", "skewX(5)"]
 }

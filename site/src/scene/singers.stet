@@ -1,7 +1,7 @@
 // The band. Each creature sits where its rattle was, and moves to the taps that it was given.
 import math { pi }
 import ../rules/cast { Creature, Rattle }
-import ../rules/rhythm { Rhythm, beat_ms }
+import ../rules/rhythm { Rhythm }
 import ./cricket { Cricket }
 import ./frog { Frog }
 import ./places { perch_of }
@@ -22,7 +22,7 @@ const note_life_ms = 600.0
 pub view Singer(rattle: Rattle, song: Rhythm, now: Int) {
   live age = F64(song.since_note(now))
   live call = (-@age / 170.0).exp().round_to(2)
-  live sway = 5.0 * (pi * (F64(now) / F64(beat_ms) + F64(Int(rattle)))).cos()
+  live sway = 5.0 * (pi * (song.bus.beats_by(now) + F64(Int(rattle)))).cos()
 
   (perch, size) = perch_of(rattle)
 
