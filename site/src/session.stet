@@ -2,10 +2,11 @@
 import ./keepsake
 import ./rules/buses { Bus }
 import ./rules/cast { Rattle }
-import ./rules/game { Band, Game, includes }
+import ./rules/game { Band, Game, Outcome, includes }
 import ./rules/mix { Mix, mix_at }
 import ./rules/playhead { Playhead, Reading }
 import ./rules/score { Cue, answer_to }
+import ./rules/takes { onset_of }
 import ./sound/speaker { Speaker }
 
 // A key press can reach the page after a later frame has, so frames wait this long to count a miss.
@@ -13,7 +14,8 @@ const input_grace_ms = 100
 
 pub type Mode = waiting | playing | paused | no_sound
 
-pub data Tap { at: Int, is_hit: Bool }
+// The onset is its distance from the start of the phrase that it's shown in.
+pub data Tap { at: Int, onset: Int, is_hit: Bool }
 
 pub var mode = Mode.waiting
 pub var game = Game(keepsake.linked_band else keepsake.own_band(keepsake.last_bus), 0)
@@ -107,7 +109,7 @@ pub fn tap(page_time: F64) {
   }
 
   conduct(reading)
-  if outcome != :unjudged { remember(Tap { at, is_hit: outcome != :missed }) }
+  if outcome != :unjudged { remember(at, outcome) }
   if outcome == :swallowed {
     @is_warming_up = false
     keepsake.save(@game.band)
@@ -118,9 +120,17 @@ pub fn toggle_spotlight(rattle: Rattle) {
   @spotlight = if @spotlight == some(rattle) { none } else { rattle }
 }
 
-fn remember(latest: Tap) {
-  @recent_taps.retain(earlier => latest.at - earlier.at < @bus.phrase_ms)
-  @recent_taps.push(latest)
+fn remember(at: Int, outcome: Outcome) {
+  // A hit is shown by its own note, which is the one before the note that it has left due.
+  note = match @game.tendril {
+    some(tendril) if outcome is :wound | :tightened | :held =>
+      tendril.rhythm.previous_note(tendril.due)
+    else => 0
+  }
+
+  onset = onset_of(@bus, at, note.floor_mod(@bus.phrase_ms))
+  @recent_taps.retain(earlier => at - earlier.at < @bus.phrase_ms)
+  @recent_taps.push(Tap { at, onset, is_hit: outcome != :missed })
 }
 
 fn follow_song(reading: Reading, page_time: F64) -> Int {

@@ -1,7 +1,7 @@
 import test_tabs { css }
 import ../listener {
-  FakeSpeaker, full_band, last_mix, listen_for, mirror, open_game, open_saved_game, start_game,
-  tap_along, times_of, wait_for_heading,
+  FakeSpeaker, full_band, last_mix, listen_for, listen_to, mirror, open_game, open_saved_game,
+  start_game, tap_along, times_of, wait_for_heading,
 }
 import ../rules/buses { Bus }
 import ../sound/speaker { Speaker }
@@ -77,4 +77,24 @@ test "every opening caption, and the paused one, says to press Space or touch an
 test "the strip has a tick for each of its bus's beats" {
   (bus, ticks) = each((Bus.school, 4), (:church, 6), (:tour, 3))
   expect start_game(bus: bus).count(css(".runner")) == 1 + ticks
+}
+
+// The tour bus's strip is 640 wide, and runs from 120 ms before the phrase to 2070 into it.
+test "a late hit on the last step is drawn by its own ring, and not by the first" {
+  set_time_limit(120s)
+  (early, late) =
+    (css(`.hit[transform="translate(14.61)"]`), css(`.hit[transform="translate(635.62)"]`))
+  tab = open_saved_game(7, bus: :tour)
+  tab.press("space")
+  listen_to(:rattle(:spring), 21)
+  _ = tap_along(tab, :rattle(:spring), [0; 7])
+  expect tab.count(css(`.ring[cx="35.07"], .ring[cx="604.93"]`)) == 2
+  expect tab.count(css(`[d^="M35.07 "], [d^="M210.41 "], [d^="M385.75 "]`)) == 3
+  _ = tap_along(tab, :rattle(:spring), [-70])
+  expect tab.count(early) == 1
+  _ = tap_along(tab, :rattle(:spring), [0, 0, 0, 0, 0, 105])
+  expect tab.count(late) == 1
+  _ = tap_along(tab, :rattle(:spring), [0; 7])
+  _ = tap_along(tab, :rattle(:spring), [-70, 0, 0, 0, 0, 0, 105])
+  expect tab.is_visible("Swallowed!") and tab.count(early) == 1 and tab.count(late) == 1
 }

@@ -6,7 +6,20 @@ import ../rules/takes { onset_of }
 import ../rules/tendril { Tendril, window_ms }
 import ../session
 
-fn x_of(time: Int) -> F64 { F64(onset_of(session.bus, time, 0) + window_ms) / 4.0 }
+// The strip begins with the earliest hit on the downbeat. It's longer than a phrase if that leaves
+// no room for the latest hit on the bus's last note.
+live last_onset = Rattle.all.flat_map(rattle => rattle.rhythm(session.bus).onsets).max() else 0
+live length_ms = max(session.bus.phrase_ms, @last_onset + 2 * window_ms)
+
+fn x_of(onset: Int) -> F64 {
+  (F64(640 * (onset + window_ms)) / F64(@length_ms)).round_to(2)
+}
+
+// A tap's mark has faded a beat before its note comes round again.
+fn freshness(age: Int) -> F64 {
+  life = session.bus.phrase_ms - session.bus.beat_start(1)
+  (2.5 - 2.5 * F64(age) / F64(life)).clamp(0.0, 1.0)
+}
 
 // The rings fade as the rattle is muffled, so the eyes are told no more than the ears.
 pub view Attempt(rattle: Rattle) {
@@ -17,16 +30,8 @@ pub view Attempt(rattle: Rattle) {
       <Rings rattle={rattle} opacity={1.0 - F64(@grip) / 150.0}/>
     }
     for index, tap in session.recent_taps key index {
-      <g
-        opacity={
-          (
-            2.5
-              - 2.5 * F64(session.now - tap.at)
-                / F64(session.bus.phrase_ms - session.bus.beat_start(1))
-          ).clamp(0.0, 1.0)
-        }
-      >
-        if tap.is_hit { <Hit time={tap.at}/> } else { <Miss time={tap.at}/> }
+      <g opacity={freshness(session.now - tap.at)}>
+        if tap.is_hit { <Hit onset={tap.onset}/> } else { <Miss onset={tap.onset}/> }
       </g>
     }
   </Phrase>
@@ -35,7 +40,7 @@ pub view Attempt(rattle: Rattle) {
 pub view Recording(rattle: Rattle, song: Rhythm) {
   <Phrase label="Your taps, beside the rhythm of the {rattle.title}">
     <Rings rattle={rattle} opacity={0.45}/>
-    for index, onset in song.onsets key index { <Hit time={onset}/> }
+    for index, onset in song.onsets key index { <Hit onset={onset}/> }
   </Phrase>
 }
 
@@ -46,7 +51,7 @@ view Phrase(label: Str, children: view()) {
       <path class="runner" d="M{x_of(session.bus.beat_start(beat))} -7v14"/>
     }
     children()
-    <circle class="now" cx={x_of(session.now)} r="5"/>
+    <circle class="now" cx={x_of(onset_of(session.bus, session.now, 0))} r="5"/>
   </svg>
 }
 
@@ -56,12 +61,12 @@ view Rings(rattle: Rattle, opacity: F64) {
   }
 }
 
-view Hit(time: Int) {
-  <path class="hit" transform="translate({x_of(time)})" d="M0 13C-15 5-9-7 0-16C9-7 15 5 0 13V-7"/>
+view Hit(onset: Int) {
+  <path class="hit" transform="translate({x_of(onset)})" d="M0 13C-15 5-9-7 0-16C9-7 15 5 0 13V-7"/>
 }
 
-view Miss(time: Int) {
-  <path class="miss" transform="translate({x_of(time)})" d="M-7-7L7 7M7-7L-7 7"/>
+view Miss(onset: Int) {
+  <path class="miss" transform="translate({x_of(onset)})" d="M-7-7L7 7M7-7L-7 7"/>
 }
 
 // A coil for each turn of the tendril, and then a berry for each note of the phrase to hold.
