@@ -77,6 +77,8 @@ pub fn read_again() {
 
 // The slot's `change` may run a handler, which would put `session.tap` beyond the prover.
 pub fn save(won: Band) {
+  claim before Storage.set(_, key, _) { spares_other_buses(won.bus, key) }
+
   match won.bus {
     :school => @school_band.set(code_to_save(won, school_key, @earlier_band.value))
     :church => @church_band.set(code_to_save(won, church_key, ""))
@@ -98,6 +100,12 @@ pub fn erase_band(shown: Band) {
     :church => @church_band.change(code => saving.erase(edit code, shown))
     :tour => @tour_band.change(code => saving.erase(edit code, shown))
   }
+}
+
+spec fn spares_other_buses(bus: Bus, key: Str) -> Bool {
+  (key != school_key or bus == :school)
+    and (key != church_key or bus == :church)
+    and (key != tour_key or bus == :tour)
 }
 
 pub fn save_bus(chosen: Bus) { @saved_bus.set(chosen.name) }

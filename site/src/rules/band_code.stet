@@ -23,10 +23,21 @@ pub fn decode(bus: Bus, code: Str) -> Band? {
     if band.bus == bus and spells_band(code, band) { result == some(band) }
   }
 
+  // A band's code is refused on any other bus.
+  claim every band: Band {
+    if band.bus != bus and spells_band(code, band) { result is none }
+  }
+
   var songs = List<Rhythm>()
   for index, part in code.split('_').list() {
     invariant every band: Band {
       if band.bus == bus and spells_band(code, band) { songs == band.songs[..index] }
+    }
+
+    invariant every band: Band {
+      if index > 0 and spells_band(code, band) {
+        songs.size > 0 and songs[0].onsets == band.songs[0].onsets
+      }
     }
 
     if part.is_empty() { continue }
@@ -38,7 +49,9 @@ pub fn decode(bus: Bus, code: Str) -> Band? {
 
 fn decode_song(bus: Bus, code: Str) -> Rhythm? {
   claim every song: Rhythm {
-    if song.bus == bus and spells(code, song) { result == some(song) }
+    if spells(code, song) {
+      result is some(read_back) and read_back.bus == bus and read_back.onsets == song.onsets
+    }
   }
 
   var onsets = List<Int>()
@@ -46,9 +59,12 @@ fn decode_song(bus: Bus, code: Str) -> Rhythm? {
   Rhythm { bus, onsets }
 }
 
-// No band is lost or changed by being saved, or sent as a link.
+// No band is lost or changed by being saved, or sent as a link, and none fits another bus.
 pub proof fn every_band_reads_back(band: Band) {
   claim decode(band.bus, encode(band)) == some(band)
+  claim every other: Bus {
+    other == band.bus or band.songs.is_empty() or decode(other, encode(band)) is none
+  }
 
   // No song's code has an underscore, so the band's code splits back into its songs.
   if not band.songs.is_empty() { splitting_undoes_joining(band.songs.map(encode_song), "_") }

@@ -27,3 +27,10 @@ pub proof fn every_link_plays_its_band(band: Band) {
 
   every_band_reads_back(band)
 }
+
+// A band is never played on the wrong bus, whatever its link is altered to name.
+pub proof fn no_link_fits_another_bus(band: Band, name: Text?) {
+  claim if Link { bus_name: name, code: encode(band) }.band() is some(played) { played == band }
+
+  every_band_reads_back(band)
+}

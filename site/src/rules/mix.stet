@@ -86,7 +86,7 @@ pub proof fn the_lead_stands_out(
 
 // Every turn can be heard.
 pub proof fn each_turn_muffles_the_lead(looser: Game, tighter: Game, now: Int, lead: Rattle) {
-  require looser.stage(now) == :winding(lead)
+  require looser.bus() == tighter.bus() and looser.stage(now) == :winding(lead)
   require tighter.stage(now) == :winding(lead) or tighter.stage(now) == :holding(lead)
   require looser.tendril is some(fewer)
     and tighter.tendril is some(more)

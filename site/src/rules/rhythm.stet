@@ -78,6 +78,8 @@ pub proof fn notes_follow_in_order(rhythm: Rhythm, note: Int, next: Int) {
 pub fn phrase_start(bus: Bus, time: Int) -> Int { time - time.floor_mod(bus.phrase_ms) }
 
 fn Rhythm.next_repeat(self, onset: Int, from: Int) -> Int {
+  claim every time in from..result { (time - onset).floor_mod(@bus.phrase_ms) != 0 }
+
   from + (onset - from).floor_mod(@bus.phrase_ms)
 }
 

@@ -26,12 +26,18 @@ pub fn take_from(tendril: Tendril) -> Rhythm {
   onsets = List.filled_by(notes.size, index => onset_of(bus, hits[index], notes[index]))
   spec by_note = onsets
   prove every index in 0..notes.size { (by_note[index] - notes[index]).abs() <= 120 }
+  prove every index in 0..notes.size {
+    (hits[index] - by_note[index]).floor_mod(bus.phrase_ms) == 0
+  }
+
   sorted = onsets.sorted()
   prove every index in 0..notes.size { (sorted[index] - notes[index]).abs() <= 120 } by {
     sorting_keeps_hits(by_note, sorted, notes, index)
   }
 
-  Rhythm { bus, onsets: sorted }
+  song = Rhythm { bus, onsets: sorted }
+  proof moving_by_phrases_keeps_taps(song, by_note, hits, tendril.held)
+  song
 }
 
 // A hit's distance from the start of its own note's phrase. That's negative if it's early for the
@@ -66,4 +72,23 @@ proof fn sorting_keeps_hits(hits: [Int], sorted: [Int], notes: [Int], index: Int
   prove hits[index..].count(hit => hit >= earliest) == notes.size - index
   prove sorted.count(hit => hit >= earliest) >= notes.size - index
   prove sorted[..index + 1].count(hit => hit >= earliest) > 0
+}
+
+proof fn moving_by_phrases_keeps_taps(song: Rhythm, onsets: [Int], hits: [Int], taps: [Int]) {
+  require is_permutation(onsets, song.onsets)
+    and is_permutation(hits, taps)
+    and hits.size == onsets.size
+  require every at in 0..hits.size { (hits[at] - onsets[at]).floor_mod(song.bus.phrase_ms) == 0 }
+  claim repeats_taps(song, taps)
+
+  phrase = song.bus.phrase_ms
+  prove every time: Int {
+    song.sounds_at(time) == (any tap in taps { (time - tap).floor_mod(phrase) == 0 })
+  } by {
+    prove every at in 0..hits.size {
+      ((time - hits[at]).floor_mod(phrase) == 0) == ((time - onsets[at]).floor_mod(phrase) == 0)
+    } by {
+      cases song.bus
+    }
+  }
 }
