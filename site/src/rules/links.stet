@@ -1,5 +1,5 @@
 // What a link says of a finished band.
-import ./band_code { decode, encode, every_band_reads_back }
+import ./band_code { decode, encode }
 import ./buses { Bus }
 import ./cast { rattle_count }
 import ./game { Band }
@@ -24,13 +24,9 @@ pub fn Link.band(self) -> Band? {
 
 pub proof fn every_link_plays_its_band(band: Band) {
   claim if band.songs.size == 8 { link_of(band).band() == some(band) }
-
-  every_band_reads_back(band)
 }
 
 // A band is never played on the wrong bus, whatever its link is altered to name.
 pub proof fn no_link_fits_another_bus(band: Band, name: Text?) {
   claim if Link { bus_name: name, code: encode(band) }.band() is some(played) { played == band }
-
-  every_band_reads_back(band)
 }

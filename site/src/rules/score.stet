@@ -24,6 +24,10 @@ pub fn cues_between(game: Game, from: Int, to: Int) -> List<Cue> {
 
   rattles = Rattle.all.flat_map(rattle => rattle_cues(game, rattle, from, to))
   creatures = Creature.all.flat_map(creature => creature_cues(game, creature, from, to))
+
+  // Taking one kind of voice at a time keeps the search short.
+  prove every rattle: Rattle { has_every_note(rattles, game, :rattle(rattle), from, to) }
+  prove every singer: Creature { has_every_note(creatures, game, :creature(singer), from, to) }
   var cues = rattles + creatures
   if game.tendril is none and from <= game.solo_ends < to {
     cues.push(Cue { voice: :effect(:horn), at: game.solo_ends })

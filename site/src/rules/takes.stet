@@ -25,11 +25,9 @@ pub fn take_from(tendril: Tendril) -> Rhythm {
   hits = tendril.held[first..] + tendril.held[..first]
   onsets = List.filled_by(notes.size, index => onset_of(bus, hits[index], notes[index]))
   spec by_note = onsets
-  prove every index in 0..notes.size { (by_note[index] - notes[index]).abs() <= 120 }
-  prove every index in 0..notes.size {
-    (hits[index] - by_note[index]).floor_mod(bus.phrase_ms) == 0
-  }
 
+  // Each hit is near its own note, and sorting keeps that so.
+  prove every index in 0..notes.size { (by_note[index] - notes[index]).abs() <= 120 }
   sorted = onsets.sorted()
   prove every index in 0..notes.size { (sorted[index] - notes[index]).abs() <= 120 } by {
     sorting_keeps_hits(by_note, sorted, notes, index)
@@ -87,8 +85,6 @@ proof fn moving_by_phrases_keeps_taps(song: Rhythm, onsets: [Int], hits: [Int], 
   } by {
     prove every at in 0..hits.size {
       ((time - hits[at]).floor_mod(phrase) == 0) == ((time - onsets[at]).floor_mod(phrase) == 0)
-    } by {
-      cases song.bus
     }
   }
 }
