@@ -4,7 +4,7 @@
 import assert from "node:assert/strict"
 import { setTimeout as sleep } from "node:timers/promises"
 import { withPage } from "../test/chromium.mjs"
-import { firstPhrase, phraseMs, savedCode, takes } from "../test/song.mjs"
+import { arrowPresses, bandKey, firstPhrase, phraseMs, savedCode, takes } from "../test/song.mjs"
 
 // This runs in the page, and listens in on whatever is connected to the speakers.
 function eavesdrop() {
@@ -57,7 +57,12 @@ await withPage(process.env.SITE ?? "site/tmp/site", async ({ send, evaluate, url
   await send("Page.setBypassCSP", { enabled: true })
   await send("Page.addScriptToEvaluateOnNewDocument", { source: `(${eavesdrop})()` })
   await send("Page.navigate", { url })
-  await pressSpace(Date.now() + 2000)
+  await sleep(2000)
+  for (let press = 0; press < arrowPresses; press++) {
+    await send("Input.dispatchKeyEvent", { type: "keyDown", key: "ArrowRight" })
+  }
+
+  await pressSpace(Date.now())
   await sleep(2000)
 
   for (const [index, take] of takes.entries()) {
@@ -68,7 +73,7 @@ await withPage(process.env.SITE ?? "site/tmp/site", async ({ send, evaluate, url
 
   await sleep(5 * phraseMs)
   assert.equal(await evaluate(`document.querySelector("h2").textContent`), "The bus is yours")
-  const sung = (await evaluate(`(${savedCode})()`)).split(/[._]/).map(Number)
+  const sung = (await evaluate(`(${savedCode})("${bandKey}")`)).split(/[._]/).map(Number)
   const error = Math.max(...takes.flat().map((onset, note) => Math.abs(sung[note] - onset)))
   const peak = await evaluate("ear.peak")
   console.log(`The band is within ${error} ms of the taps, and peaks at ${peak.toFixed(2)}.`)

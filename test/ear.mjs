@@ -7,13 +7,13 @@ function sum(values, from, to) {
 }
 
 // A note starts where the sound jumps to twice the energy of anything just before it.
-export function noteStarts({ energy }, from, to) {
+export function noteStarts({ energy }, from, to, isSwell = () => false) {
   const upTo = time => sum(energy, time - 3, time + 1)
   const starts = []
   for (let time = from; time < to; time++) {
     let before = 0.00005
     for (let ago = 10; ago < 50; ago++) before = Math.max(before, upTo(time - ago))
-    if (upTo(time) > 2 * before) {
+    if (upTo(time) > 2 * before && !isSwell(time)) {
       starts.push(time)
 
       // A trill or a bounce belongs to the same note.

@@ -6,13 +6,26 @@ import { test } from "node:test"
 import { setTimeout as sleep } from "node:timers/promises"
 import { withPage } from "./chromium.mjs"
 import { brightness, decibels, loudness, noteStarts } from "./ear.mjs"
-import { firstPhrase, phraseMs, rhythms, savedCode, takes } from "./song.mjs"
+import {
+  arrowPresses, bandKey, bus, firstPhrase, phraseMs, rhythms, savedCode, takes,
+} from "./song.mjs"
 import { openStudio } from "./studio.mjs"
 
 const latencyMs = 180
 
 // A voice's own track is taken ahead of the limiter, so it's this much earlier than the output.
 const limiterMs = 6
+
+// What differs from bus to bus:
+// - The horn hushes the band for three beats.
+// - A fader that jumps up while a note is dying away makes a swell, which isn't another note.
+// - By how the studio's long frames fall, a fader may be 0.25 dB short at a rattle's first note.
+// - The tour bus's mirror has few notes, so its first hit takes more off the rattle behind it.
+const { hornMs, hasSwells, leadDecibels, behindDecibels } = {
+  school: { hornMs: 1920, hasSwells: false, leadDecibels: 0.15, behindDecibels: 1 },
+  church: { hornMs: 1530, hasSwells: true, leadDecibels: 0.25, behindDecibels: 1 },
+  tour: { hornMs: 2100, hasSwells: true, leadDecibels: 0.15, behindDecibels: 1.25 },
+}[bus]
 
 const hornPhrase = firstPhrase(8)
 const partyPhrase = hornPhrase + 1
@@ -35,6 +48,7 @@ async function playWholeGame({ send, evaluate, url }) {
 
   // Nobody is looking, and painting is slow.
   await evaluate(`document.body.style.display = "none"`)
+  for (let press = 0; press < arrowPresses; press++) await studio("press", "ArrowRight")
   await studio("press", " ")
   await studio("listenUntil", 1000)
   const firstKnock = (await studio("output")).energy.findIndex(energy => energy > 0.5)
@@ -53,7 +67,7 @@ async function playWholeGame({ send, evaluate, url }) {
 
   const voices = []
   for (let index = 0; index < 23; index++) voices.push(await studio("voice", index))
-  const saved = await evaluate(`(${savedCode})()`)
+  const saved = await evaluate(`(${savedCode})("${bandKey}")`)
   return { firstKnock, saved, output: await studio("output"), voices }
 }
 
@@ -70,7 +84,10 @@ function assertNear(actual, expected, tolerance, name) {
 function assertPlays(track, onsets, start, count, name) {
   const due = Array.from({ length: count }, (_, phrase) => start + phrase * phraseMs)
     .flatMap(time => onsets.map(onset => time + onset))
-  const heard = noteStarts(track, start - 100, start - 100 + count * phraseMs)
+  const isSwell = time => hasSwells
+    && output.faderJumps.some(jump => jump <= time && time <= jump + 70)
+    && !due.some(note => note - 2 <= time && time <= note + 10)
+  const heard = noteStarts(track, start - 100, start - 100 + count * phraseMs, isSwell)
   assert.equal(heard.length, due.length, `${name} has ${heard.length} of ${due.length} notes`)
   for (const [note, time] of due.entries()) {
     const late = heard[note] - time
@@ -100,9 +117,10 @@ test("each creature sings at the times that were tapped, for the rest of the gam
 })
 
 test("after a pause and a phone call, the creatures come back together", () => {
-  // Of the katydid's three notes, the first follows the longest gap.
-  const notes = noteStarts(creatures[1], startOf(resumePhrase), startOf(resumePhrase + 2))
-  const start = notes.find((time, note) => time - notes[note - 1] > 1100) - takes[1][0]
+  // Only this creature's first note follows such a long gap.
+  const [marker, gap] = { school: [1, 1100], church: [2, 900], tour: [0, 800] }[bus]
+  const notes = noteStarts(creatures[marker], startOf(resumePhrase), startOf(resumePhrase + 2))
+  const start = notes.find((time, note) => time - notes[note - 1] > gap) - takes[marker][0]
   for (const [index, creature] of creatures.entries()) {
     assertPlays(creature, takes[index], start, 2, `creature ${index}`)
   }
@@ -132,10 +150,10 @@ test("each rattle starts at its own loudness, with the next coming through behin
   for (const [index, percent] of [100, 95, 90, 86, 82, 78, 74, 70].entries()) {
     const time = startOf(firstPhrase(index)) + rhythms[index][0]
     const expected = decibels(0.2 * percent / 100)
-    assertNear(loudness(rattles[index], time, time + 30), expected, 0.15, `rattle ${index}`)
+    assertNear(loudness(rattles[index], time, time + 30), expected, leadDecibels, `rattle ${index}`)
     if (index === 7) continue
     const next = loudness(rattles[index + 1], ...during(firstPhrase(index)))
-    assertNear(next, expected + decibels(1 / 3), 1, `the rattle behind ${index}`)
+    assertNear(next, expected + decibels(1 / 3), behindDecibels, `the rattle behind ${index}`)
   }
 })
 
@@ -162,7 +180,8 @@ test("a rattle is silent from when its tendril is tight", () => {
 test("each creature sings out in its solo, and is hushed for the horn", () => {
   // The chords come round every four phrases, so these compare a creature with the same notes at
   // the party. They leave out the ends of a phrase, where faders move.
-  const level = (track, phrase) => loudness(track, startOf(phrase) + 100, startOf(phrase) + 1600)
+  const end = hornMs - 320
+  const level = (track, phrase) => loudness(track, startOf(phrase) + 100, startOf(phrase) + end)
   const atParty = phrase => phrase + 4 * Math.ceil((partyPhrase - phrase) / 4)
   for (const [index, creature] of creatures.entries()) {
     for (const [phrase, volume] of [[firstPhrase(index) + 5, 100], [hornPhrase, 15]]) {

@@ -5,11 +5,12 @@ export function openStudio({ latencyMs, limiterMs }) {
   // The game's own waves are at another rate.
   const sampleRate = 44_100
   const frameSamples = 2048
-  const longestMs = 180_000
+  const longestMs = 200_000
   const limiterSamples = Math.floor(limiterMs * sampleRate / 1000)
 
   const voices = []
   const errors = []
+  const faderJumps = []
   let context, output, isRunning = false, peak = 0
 
   // The page's clock started first, and runs a little fast.
@@ -52,6 +53,12 @@ export function openStudio({ latencyMs, limiterMs }) {
     if (this instanceof StereoPannerNode) voices.push(trackOf(this))
     if (target instanceof AudioDestinationNode) output = trackOf(this)
     return connect.call(this, target, ...rest)
+  }
+
+  const setTarget = AudioParam.prototype.setTargetAtTime
+  AudioParam.prototype.setTargetAtTime = function (target, ...rest) {
+    if (this.value > 0 && target > 2 * this.value) faderJumps.push(written())
+    return setTarget.call(this, target, ...rest)
   }
 
   // Each side holds the latest two frames of samples.
@@ -116,7 +123,7 @@ export function openStudio({ latencyMs, limiterMs }) {
     // A phone does this to the sound when a call comes.
     interrupt() { isRunning = false },
 
-    output: () => ({ ...tapeOf(output), peak, errors }),
+    output: () => ({ ...tapeOf(output), peak, errors, faderJumps }),
     voice: index => tapeOf(voices[index]),
   }
 
