@@ -108,7 +108,13 @@ spec fn spares_other_buses(bus: Bus, key: Str) -> Bool {
     and (key != tour_key or bus == :tour)
 }
 
-pub fn save_bus(chosen: Bus) { @saved_bus.set(chosen.name) }
+pub fn save_bus(chosen: Bus) {
+  claim before Storage.set(_, key, _) {
+    key != school_key and key != church_key and key != tour_key
+  }
+
+  @saved_bus.set(chosen.name)
+}
 
 pub fn save_lag(measured: Lag) { @saved_lag.set(measured) }
 
