@@ -8,6 +8,8 @@ const outside_count = 3
 // A tendril that's all but tight has taken this much off its rattle's volume.
 const most_damping = 58
 
+const loud_band_volume = 60
+
 pub data Level { volume: Int, muffling: Int }
 
 // Each list is in the order of the cast.
@@ -19,10 +21,13 @@ pub fn mix_at(
   now: Int,
   spotlight: Rattle? = none,
   is_counting_in: Bool = false,
+  is_band_loud: Bool = false,
 ) -> Mix {
   Mix {
     rattles: Rattle.all.map(rattle => rattle_level(game, rattle, now, is_counting_in)),
-    creatures: Creature.all.map(creature => creature_level(game, creature, now, spotlight)),
+    creatures: Creature.all.map(creature => {
+      creature_level(game, creature, now, spotlight, is_counting_in, is_band_loud)
+    }),
   }
 }
 
@@ -47,9 +52,18 @@ fn rattle_level(game: Game, rattle: Rattle, now: Int, is_counting_in: Bool) -> L
   }
 }
 
-fn creature_level(game: Game, creature: Creature, now: Int, spotlight: Rattle?) -> Level {
+fn creature_level(
+  game: Game,
+  creature: Creature,
+  now: Int,
+  spotlight: Rattle?,
+  is_counting_in: Bool,
+  is_band_loud: Bool,
+) -> Level {
   volume = match game.stage(now) {
     :solo(rattle) => if rattle.creature == creature { 100 } else { 45 }
+    :winding(lead) | :holding(lead) if is_band_loud =>
+      loud_volume_behind(rattle_level(game, lead, now, is_counting_in))
 
     // Muffling takes more off the lead than its volume shows, so the band has to fade with it.
     :winding(lead) | :holding(lead) => 15 + 13 * (100 - game.grip(lead)) / 100
@@ -59,6 +73,11 @@ fn creature_level(game: Game, creature: Creature, now: Int, spotlight: Rattle?) 
   }
 
   Level { volume, muffling: 0 }
+}
+
+// Even a loud band stays under a lead that can be heard, since the player follows the loudest part.
+fn loud_volume_behind(lead: Level) -> Int {
+  if lead.volume == 0 { loud_band_volume } else { min(loud_band_volume, lead.volume - 1) }
 }
 
 // Someone with their eyes shut can always tell which part to follow, and when they're on their own.

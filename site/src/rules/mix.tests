@@ -41,3 +41,25 @@ test "the band fades as the tendril tightens" {
 
   expect heard == [28, 26, 25, 23, 22, 20, 19, 17, 16, 15]
 }
+
+test "a loud band is at 60, or just under a lead that has sunk that far, until the lead is silent" {
+  var game = game_after(1), leads = List<Int>(), band = List<Int>()
+  for _ in 0..10 {
+    mix = mix_at(game, game.solo_ends, is_band_loud: true)
+    leads.push(mix.rattles[1].volume)
+    band.push(mix.creatures[0].volume)
+    _ = hit(edit game)
+  }
+
+  expect leads == [95, 89, 83, 76, 71, 65, 58, 53, 46, 0]
+  expect band == [60, 60, 60, 60, 60, 60, 57, 52, 45, 60]
+  count_in = mix_at(game, game.solo_ends, is_counting_in: true, is_band_loud: true)
+  expect count_in.rattles[1].volume == 39 and count_in.creatures[0].volume == 38
+}
+
+test "a loud band doesn't tie with a lead that's at just 60" {
+  var game = game_after(2)
+  for _ in 0..7 { _ = hit(edit game) }
+  mix = mix_at(game, game.solo_ends, is_band_loud: true)
+  expect mix.rattles[2].volume == 60 and volumes(mix.creatures[..2]) == [59, 59]
+}
