@@ -56,6 +56,7 @@ h1 span { display: inline-block; color: var(--cream) }
 .controls { display: flex; gap: 0.4rem }
 .controls button { border: 0; border-radius: 2rem; background: #0d2119b3; color: var(--cream) }
 .controls button:hover { background: var(--soil) }
+.controls button[aria-checked="true"] { background: var(--shoot); color: var(--soil) }
 
 @media (max-width: 760px) {
   /* Only the icons show, but a screen reader still has the words. */

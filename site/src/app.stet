@@ -4,6 +4,7 @@ import widgets/toasts
 import ./bus_choice { BusChoice }
 import ./controls { Controls }
 import ./keepsake
+import ./loud_band
 import ./panel/panel { Panel }
 import ./scene/scene { Scene }
 import ./session
@@ -24,6 +25,7 @@ claim never uses Storage.set except [
   keepsake.erase_band,
   keepsake.save_bus,
   keepsake.save_lag,
+  keepsake.save_loud_band,
 ]
 
 view Page() {
@@ -53,6 +55,7 @@ view Page() {
 fn press_key(event: KeyEvent) {
   if event.key == "Escape" { return session.pause() }
   if event.key is "ArrowLeft" | "ArrowRight" { return bus_choice.press_arrow(event) }
+  if event.key is "ArrowUp" | "ArrowDown" { return loud_band.press_arrow(event) }
   if not takes_as_tap(event) { return }
   if session.mode == :playing { session.tap(event.time_stamp) } else { session.play() }
 }

@@ -2,6 +2,7 @@
 import icons { Icon }
 import widgets/dialog
 import ./keepsake
+import ./loud_band { LoudBandSwitch }
 import ./panel/button { Button, focus_field }
 import ./session
 import ./sound_check { SoundCheck }
@@ -15,6 +16,7 @@ pub view Controls() {
         <Icon name={icons.rotate_ccw}/><span>"Start over"</span>
       </Button>
     }
+    if loud_band.is_offered { <LoudBandSwitch/> }
     <Button on.press={check_sound()}>
       <Icon name={icons.headphones}/><span>"Sound check"</span>
     </Button>

@@ -1,4 +1,4 @@
-// What outlasts the page: the player's bands, last bus and lag in the browser's storage, and a
+// What outlasts the page: the player's bands, last bus and settings in the browser's storage, and a
 // friend's band in a link.
 import browser
 import json
@@ -34,9 +34,11 @@ live tour_band = storage.slot<Text>(tour_key, "", from_text: readable_code(:tour
 
 live saved_bus = storage.slot<Text>("kudzu-bus", "")
 live saved_lag = storage.slot<Int>("kudzu-lag", 0)
+live saved_loud_band = storage.slot<Bool>("kudzu-loud-band", false)
 
 pub live last_bus: Bus = Bus.from_name(@saved_bus.value) else :school
 pub live lag_ms: Lag = Lag.of(@saved_lag.value) else 0
+pub live is_band_loud = @saved_loud_band.value
 
 pub live linked_band =
   Link { bus_name: router.query("bus"), code: router.query("band") else "" }.band()
@@ -117,6 +119,8 @@ pub fn save_bus(chosen: Bus) {
 }
 
 pub fn save_lag(measured: Lag) { @saved_lag.set(measured) }
+
+pub fn save_loud_band(is_on: Bool) { @saved_loud_band.set(is_on) }
 
 pub fn link_to(band: Band) -> Text {
   link = link_of(band)

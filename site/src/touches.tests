@@ -142,7 +142,7 @@ test "the touch that starts the game doesn't press a button that moves under it"
   set_time_limit(120s)
   tab = open_game()
 
-  // Pause will push Sound check to here.
+  // Pause will push Loud band to here.
   controls = tab.bounding_box(css(".controls"))
   tab.finger_down(css("main"), controls.x - 50.0, controls.y + controls.height / 2.0)
   tab.finger_up()
