@@ -138,7 +138,13 @@ pub fn Playhead.judge(edit self, edit game: Game, at: Int) -> Outcome {
 }
 
 // Where to put the faders now.
-pub fn Playhead.coming_mix(self, game: Game, reading: Reading, spotlight: Rattle?) -> Mix {
+pub fn Playhead.coming_mix(
+  self,
+  game: Game,
+  reading: Reading,
+  spotlight: Rattle?,
+  is_band_loud: Bool = false,
+) -> Mix {
   // A count-in doesn't give away a note that's to be played from memory.
   spec now = reading.written - @origin
   claim if now >= @judged_from and game.stage(now) is :holding(lead) {
@@ -152,6 +158,7 @@ pub fn Playhead.coming_mix(self, game: Game, reading: Reading, spotlight: Rattle
     written + fader_lead_ms,
     spotlight: spotlight,
     is_counting_in: written < last_step + attack_ms,
+    is_band_loud: is_band_loud,
   )
 }
 
