@@ -63,6 +63,18 @@ h1 span { display: inline-block; color: var(--cream) }
   .controls span { position: absolute; width: 1px; overflow: hidden; clip-path: inset(50%) }
 }
 
+/* This leaves room for four buttons, at a finger's size, beside a title of two lines. */
+@media (max-width: 420px) {
+  main > header { gap: 0.25rem; padding-inline: 0.5rem }
+  h1 { font-size: 4.7vw }
+  .controls { gap: 0.125rem }
+}
+
+/* A touch screen's buttons are taller, and on its side the choice of buses is just under them. */
+@media (max-height: 520px) and (pointer: coarse) {
+  main > header { padding-top: 0.5rem }
+}
+
 @media (prefers-reduced-motion: reduce) {
   main * { animation: none !important; transition: none !important }
 }

@@ -28,8 +28,8 @@
 b { font-size: 0.8rem; font-weight: 700 }
 small { color: var(--sage); font-size: 0.75rem }
 
-/* A narrow screen has room for it under the title. */
-@media (max-width: 1100px) and (min-height: 521px) {
+/* A narrow screen has room for it under the title. A touch screen's buttons are wider. */
+@media (max-width: 1240px) and (min-height: 521px), (max-width: 1360px) and (min-height: 521px) and (pointer: coarse) {
   .buses { top: calc(100% - 0.6rem) }
 }
 
