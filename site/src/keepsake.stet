@@ -120,7 +120,13 @@ pub fn save_bus(chosen: Bus) {
 
 pub fn save_lag(measured: Lag) { @saved_lag.set(measured) }
 
-pub fn save_loud_band(is_on: Bool) { @saved_loud_band.set(is_on) }
+pub fn save_loud_band(is_on: Bool) {
+  claim before Storage.set(_, key, _) {
+    key != school_key and key != church_key and key != tour_key
+  }
+
+  @saved_loud_band.set(is_on)
+}
 
 pub fn link_to(band: Band) -> Text {
   link = link_of(band)

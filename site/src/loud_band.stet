@@ -2,6 +2,9 @@
 import icons { Icon }
 import ./keepsake
 import ./panel/button { Button, is_dialog_open }
+import ./rules/game { Game }
+import ./session
+import ./sound/speaker { Speaker }
 
 // A friend's band is complete, so the switch would make no difference to it.
 pub live is_offered = keepsake.linked_band is none
@@ -19,6 +22,10 @@ pub view LoudBandSwitch() {
 
 // With Alt or the like, an arrow belongs to the browser.
 pub fn press_arrow(event: KeyEvent) {
+  // It isn't a tap, makes no sound of its own, and doesn't start or pause the game.
+  claim Game.tap never called and Speaker.play never called
+  claim session.play never called and session.pause never called
+
   if event.ctrl or event.alt or event.meta or not @is_offered or is_dialog_open() { return }
   event.prevent_default()
   keepsake.save_loud_band(event.key == "ArrowUp")

@@ -139,7 +139,7 @@ fn follow_song(reading: Reading, page_time: F64) -> Int {
 
 // Tells the speaker what's coming up.
 fn conduct(reading: Reading) {
-  coming = @position.coming_mix(@game, reading, @spotlight, is_band_loud: keepsake.is_band_loud)
+  coming = @position.coming_mix(@game, reading, @spotlight, keepsake.is_band_loud)
   if @last_mix != some(coming) {
     Speaker.set_mix(coming)
     @last_mix = coming

@@ -86,10 +86,17 @@ pub proof fn the_lead_stands_out(
   now: Int,
   spotlight: Rattle?,
   is_counting_in: Bool,
+  is_band_loud: Bool,
   other: Rattle,
   creature: Creature,
 ) {
-  spec mix = mix_at(game, now, spotlight: spotlight, is_counting_in: is_counting_in)
+  spec mix = mix_at(
+    game,
+    now,
+    spotlight: spotlight,
+    is_counting_in: is_counting_in,
+    is_band_loud: is_band_loud,
+  )
   claim if game.stage(now) is :winding(lead) {
     mix.rattles[Int(lead)].volume > mix.creatures[Int(creature)].volume
       and (other == lead or mix.rattles[Int(lead)].volume >= 3 * mix.rattles[Int(other)].volume)
@@ -101,6 +108,38 @@ pub proof fn the_lead_stands_out(
 
   claim if Int(other) < game.band.songs.size { mix.rattles[Int(other)].volume == 0 }
   claim mix.creatures[Int(creature)].volume >= 15
+}
+
+// What the Loud band switch changes, and that it changes nothing else.
+pub proof fn a_loud_band_is_only_louder(
+  game: Game,
+  now: Int,
+  spotlight: Rattle?,
+  is_counting_in: Bool,
+  rattle: Rattle,
+  creature: Creature,
+) {
+  spec off = mix_at(game, now, spotlight: spotlight, is_counting_in: is_counting_in)
+  spec on =
+    mix_at(game, now, spotlight: spotlight, is_counting_in: is_counting_in, is_band_loud: true)
+  spec quiet = off.creatures[Int(creature)]
+  spec loud = on.creatures[Int(creature)]
+  claim on.rattles[Int(rattle)] == off.rattles[Int(rattle)] and loud.muffling == quiet.muffling
+  claim if game.stage(now) is :solo(_) | :horn | :party { loud == quiet }
+
+  // It's at 60 unless that would match or pass a lead that can be heard.
+  claim if game.stage(now) is :winding(lead) | :holding(lead) {
+    if 0 < on.rattles[Int(lead)].volume <= 60 {
+      loud.volume == on.rattles[Int(lead)].volume - 1
+    } else {
+      loud.volume == 60
+    }
+  }
+
+  // Giving way to the lead never leaves the switch doing nothing, or turning the band down.
+  claim if game.stage(now) is :winding(_) | :holding(_) {
+    15 <= quiet.volume <= 28 <= loud.volume and quiet.volume < loud.volume
+  }
 }
 
 // Every turn can be heard.

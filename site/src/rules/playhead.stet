@@ -143,7 +143,7 @@ pub fn Playhead.coming_mix(
   game: Game,
   reading: Reading,
   spotlight: Rattle?,
-  is_band_loud: Bool = false,
+  is_band_loud: Bool,
 ) -> Mix {
   // A count-in doesn't give away a note that's to be played from memory.
   spec now = reading.written - @origin
@@ -264,11 +264,12 @@ pub proof fn the_count_in_can_be_heard(
   game: Game,
   at_resume: Reading,
   later: Reading,
+  is_band_loud: Bool,
   other: Rattle,
   creature: Creature,
 ) {
   spec playhead = resumed(paused, game, at_resume)
-  spec mix = playhead.coming_mix(game, later, none)
+  spec mix = playhead.coming_mix(game, later, none, is_band_loud)
   spec lead = game.band.songs.size
   claim if game.tendril is some(tendril)
       and (lead == 0 or any note in game.solo_ends..tendril.due { tendril.rhythm.sounds_at(note) })

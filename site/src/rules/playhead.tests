@@ -80,6 +80,7 @@ test "through any pauses and stalls, a creature stays as late on the rattle as i
 }
 
 test "a tight rattle is heard as each note of a count-in starts, and not at the one that's due" {
+  is_band_loud = each(false, true)
   var game = game_after(0, bus: each(Bus.school, :church, :tour))
   while game.tendril is not none {
     tendril = copy game.tendril else panic("there's a rattle left")
@@ -88,7 +89,7 @@ test "a tight rattle is heard as each note of a count-in starts, and not at the 
       playhead.resume(edit game, reading_at(0))
       count_in = tendril.rhythm.notes_between(tendril.due - game.bus().phrase_ms, tendril.due)
       for at in count_in.map(note => note.at) + [tendril.due] {
-        mix = playhead.coming_mix(game, reading_at(playhead.origin + at), none)
+        mix = playhead.coming_mix(game, reading_at(playhead.origin + at), none, is_band_loud)
         expect (mix.rattles[game.band.songs.size].volume == 0) == (at == tendril.due)
       }
     }
