@@ -12,6 +12,7 @@ import {
 import { openStudio } from "./studio.mjs"
 
 const latencyMs = 180
+const isBandLoud = process.env.LOUD_BAND === "on"
 
 // A voice's own track is taken ahead of the limiter, so it's this much earlier than the output.
 const limiterMs = 6
@@ -31,6 +32,7 @@ const hornPhrase = firstPhrase(8)
 const partyPhrase = hornPhrase + 1
 const pausePhrase = partyPhrase + 4
 const resumePhrase = pausePhrase + 2
+const atParty = phrase => phrase + 4 * Math.ceil((partyPhrase - phrase) / 4)
 
 const { firstKnock, saved, output, voices } = await withPage(process.env.SITE, playWholeGame)
 
@@ -49,6 +51,7 @@ async function playWholeGame({ send, evaluate, url }) {
   // Nobody is looking, and painting is slow.
   await evaluate(`document.body.style.display = "none"`)
   for (let press = 0; press < arrowPresses; press++) await studio("press", "ArrowRight")
+  if (isBandLoud) await studio("press", "ArrowUp")
   await studio("press", " ")
   await studio("listenUntil", 1000)
   const firstKnock = (await studio("output")).energy.findIndex(energy => energy > 0.5)
@@ -131,15 +134,22 @@ test("the horn toots once, after the last solo", () => {
   assert.equal(noteStarts(horn, 0, horn.energy.length).length, 1)
 })
 
-test("every note of the lead is louder than any other rattle or creature around it", () => {
+// A loud band is set only just under the lead, which muffling then takes more off, and it goes back
+// up to 60 at the hit that silences the lead. README.md's open question is about this.
+const allowedExcess = (voice, isLastNote) =>
+  isBandLoud && creatures.includes(voice) ? (isLastNote ? 10 : 5.5) : 0
+
+test("each note of the lead is louder than any voice around it, or not far under a loud band", () => {
   for (const [index, lead] of rattles.entries()) {
     for (let phrase = firstPhrase(index); phrase < firstPhrase(index) + 3; phrase++) {
       for (const time of rhythms[index].map(onset => startOf(phrase) + onset)) {
         // The solo that came before is allowed to be louder.
         const from = Math.max(time - 320, startOf(firstPhrase(index)))
+        const isLastNote = time === startOf(firstPhrase(index) + 2) + rhythms[index].at(-1)
         for (const [other, voice] of [...rattles, ...creatures].entries()) {
           const excess = loudness(voice, from, time + 320) - loudness(lead, time, time + 30)
-          assert.ok(voice === lead || excess < 0, `voice ${other} is ${excess} dB over ${index}`)
+          const isWithin = excess < allowedExcess(voice, isLastNote)
+          assert.ok(voice === lead || isWithin, `voice ${other} is ${excess} dB over ${index}`)
         }
       }
     }
@@ -182,11 +192,22 @@ test("each creature sings out in its solo, and is hushed for the horn", () => {
   // the party. They leave out the ends of a phrase, where faders move.
   const end = hornMs - 320
   const level = (track, phrase) => loudness(track, startOf(phrase) + 100, startOf(phrase) + end)
-  const atParty = phrase => phrase + 4 * Math.ceil((partyPhrase - phrase) / 4)
   for (const [index, creature] of creatures.entries()) {
     for (const [phrase, volume] of [[firstPhrase(index) + 5, 100], [hornPhrase, 15]]) {
       const change = level(creature, phrase) - level(creature, atParty(phrase))
       assertNear(change, decibels(volume / 75), 0.5, `creature ${index} in phrase ${phrase}`)
+    }
+  }
+})
+
+test("each creature is at 15 in the phrase that's held from memory, or at 60 if it's loud", () => {
+  for (const [index, creature] of creatures.entries()) {
+    for (let lead = index + 1; lead < 8; lead++) {
+      // The faders may still be moving as the phrase starts, and a swallow may come at 1200 ms.
+      const level = phrase => loudness(creature, startOf(phrase) + 300, startOf(phrase) + 1150)
+      const phrase = firstPhrase(lead) + 3
+      const change = level(phrase) - level(atParty(phrase))
+      assertNear(change, decibels((isBandLoud ? 60 : 15) / 75), 0.5, `creature ${index}`)
     }
   }
 })
