@@ -61,3 +61,57 @@ settings; blocked storage; and a browser that's killed just after a win. I saw n
 - **A pause between a solo's end and the next rattle's first note replays the solo as its count-in.**
   The stop arm is then at 10, under the bullfrog at 100, until just before it's due. There are no
   turns to lose yet.
+
+## 2027-01-08, at 59d7205
+
+A second look at the same code, where the review above didn't go. Its findings aren't repeated. I
+played the built site in headless Chromium, in real time, and read the notes that it gave Web Audio.
+I didn't listen, or try a real phone.
+
+These were right: keys, clicks and touches made during a freeze of 200 to 400 ms; the church bus's
+last rattle, horn and party at 8, 16 and 192 kHz, and on a processor slowed 4, 6 and 12 times (at 6
+and slower, a long frame can drop a few of the band's notes); sound checks of 150 ms early and 550 ms
+late, and a creature won dead on after each; three minutes of party, with no drift and no growth in
+memory; full storage, which is owned up to; Back, and a hidden tab; keys in "Start over?"; and links
+with tracking parameters, a fragment or escapes. I found no lost band, and saw no proved claim fail.
+
+For whoever tests freezes: DevTools' `Input.dispatchTouchEvent` holds each touch for two frames, so a
+good tap in a freeze seems to miss. With `Emulation.setEmitTouchEventsForMouse` and
+`Input.dispatchMouseEvent`, the same touches are hits.
+
+### Bugs, worst first
+
+All three are small.
+
+1. **Dismissing a toast during play is also a tap, and can cost a turn.**
+   - Input: open a finished school bus, and press "Copy a link to your band". Press Right, start the
+     church bus at once, and hit the mirror's first note. Then click or touch the toast's ×.
+   - Right: the toast goes, and the turn stays. README.md says "A touch on a button does only that
+     button's job."
+   - Seen: there's a flop, and the tendril goes from one turn to none. At the party, where the toast
+     is usually seen, the same × only rustles.
+
+2. **After a double press on Pause, Space doesn't carry on.**
+   - Input: start a game, and click or touch Pause twice in the same spot, 90 or 250 ms apart. Then
+     press Space.
+   - Right: the count-in. The page says "Press Space or touch anywhere to carry on."
+   - Seen: Space opens Sound check. Likewise, press the mouse on Start over during play, and slide off
+     it before letting go. The next Space isn't a tap: it pauses, and asks "Start over?".
+
+3. **The party doesn't fit a short, upright screen.** This is only cosmetic.
+   - Input: at 320 × 454, as on a small phone with its browser's bars showing, open a finished band
+     whose parts are 25 ms early. Wait for the party, and pause.
+   - Right: it fits, as it does at 568 × 320, and the line-up says how early each part is.
+   - Seen: Carry on runs off the left edge, and "Copy a link to your band" off the right. The eight
+     timings are printed over each other, and can't be read. At 375 × 500 the page is also wider than
+     the screen. The buttons still work.
+
+### For the owner to decide
+
+- **Sound check gives a wrong answer for sound that's 600 ms late or more.** Taps that are steadily
+  620 ms late get "Done. The game allows for your taps landing 180 ms early." Sixteen such taps on the
+  church bus's mirror then leave it with no turns. Neither the page nor README.md gives a limit.
+- **Start over can clear a creature that was won after it asked.** Open a band of one in two windows,
+  and press Start over in the first. Win the katydid in the second, and then confirm in the first.
+  Both creatures are erased. The katydid had only been "shown" behind the dialog.
+- **Sound check goes on knocking in a hidden tab,** though the game itself pauses there.
