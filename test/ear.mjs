@@ -33,6 +33,20 @@ export function loudness({ energy, sampleRate }, from, to) {
   return decibels(Math.sqrt(most / (sampleRate / 20)))
 }
 
+// What a track's fader was set to at this time, as a percentage.
+export const volumeAt = ({ faderMoves }, time) =>
+  faderMoves.findLast(move => move.time <= time).volume
+
+// A track without whatever it played while the lead was silenced.
+export function whileAudible(lead, track) {
+  const energy = [...track.energy]
+  for (const [index, { time, volume }] of lead.faderMoves.entries()) {
+    if (volume === 0) energy.fill(0, time, lead.faderMoves[index + 1]?.time)
+  }
+
+  return { ...track, energy }
+}
+
 // This doubles if a sound goes up an octave, and doesn't depend on its volume.
 export function brightness({ energy, treble }, from, to) {
   return Math.sqrt(sum(treble, from, to) / sum(energy, from, to))

@@ -5,7 +5,7 @@ import assert from "node:assert/strict"
 import { test } from "node:test"
 import { setTimeout as sleep } from "node:timers/promises"
 import { withPage } from "./chromium.mjs"
-import { brightness, decibels, loudness, noteStarts } from "./ear.mjs"
+import { brightness, decibels, loudness, noteStarts, whileAudible } from "./ear.mjs"
 import {
   arrowPresses, bandKey, bus, firstPhrase, phraseMs, rhythms, savedCode, takes,
 } from "./song.mjs"
@@ -134,22 +134,17 @@ test("the horn toots once, after the last solo", () => {
   assert.equal(noteStarts(horn, 0, horn.energy.length).length, 1)
 })
 
-// A loud band is set only just under the lead, which muffling then takes more off, and it goes back
-// up to 60 at the hit that silences the lead. README.md's open question is about this.
-const allowedExcess = (voice, isLastNote) =>
-  isBandLoud && creatures.includes(voice) ? (isLastNote ? 10 : 5.5) : 0
-
-test("each note of the lead is louder than any voice around it, or not far under a loud band", () => {
+test("each note of the lead is louder than any voice around it", () => {
   for (const [index, lead] of rattles.entries()) {
+    // A loud band goes up to 60 at the hit that silences the lead.
+    const band = isBandLoud ? creatures.map(creature => whileAudible(lead, creature)) : creatures
     for (let phrase = firstPhrase(index); phrase < firstPhrase(index) + 3; phrase++) {
       for (const time of rhythms[index].map(onset => startOf(phrase) + onset)) {
         // The solo that came before is allowed to be louder.
         const from = Math.max(time - 320, startOf(firstPhrase(index)))
-        const isLastNote = time === startOf(firstPhrase(index) + 2) + rhythms[index].at(-1)
-        for (const [other, voice] of [...rattles, ...creatures].entries()) {
+        for (const [other, voice] of [...rattles, ...band].entries()) {
           const excess = loudness(voice, from, time + 320) - loudness(lead, time, time + 30)
-          const isWithin = excess < allowedExcess(voice, isLastNote)
-          assert.ok(voice === lead || isWithin, `voice ${other} is ${excess} dB over ${index}`)
+          assert.ok(voice === lead || excess < 0, `voice ${other} is ${excess} dB over ${index}`)
         }
       }
     }

@@ -11,6 +11,7 @@ export function openStudio({ latencyMs, limiterMs }) {
   const voices = []
   const errors = []
   const faderJumps = []
+  const faders = []
   let context, output, isRunning = false, peak = 0
 
   // The page's clock started first, and runs a little fast.
@@ -50,6 +51,7 @@ export function openStudio({ latencyMs, limiterMs }) {
   // A voice's channel ends in its panner, so that's where it can be heard alone.
   const connect = AudioNode.prototype.connect
   AudioNode.prototype.connect = function (target, ...rest) {
+    if (target instanceof StereoPannerNode) faders.push({ gain: this.gain, moves: [] })
     if (this instanceof StereoPannerNode) voices.push(trackOf(this))
     if (target instanceof AudioDestinationNode) output = trackOf(this)
     return connect.call(this, target, ...rest)
@@ -58,6 +60,8 @@ export function openStudio({ latencyMs, limiterMs }) {
   const setTarget = AudioParam.prototype.setTargetAtTime
   AudioParam.prototype.setTargetAtTime = function (target, ...rest) {
     if (this.value > 0 && target > 2 * this.value) faderJumps.push(written())
+    faders.find(({ gain }) => gain === this)?.moves
+      .push({ time: Math.round(written()), volume: Math.round(100 * target) })
     return setTarget.call(this, target, ...rest)
   }
 
@@ -124,7 +128,7 @@ export function openStudio({ latencyMs, limiterMs }) {
     interrupt() { isRunning = false },
 
     output: () => ({ ...tapeOf(output), peak, errors, faderJumps }),
-    voice: index => tapeOf(voices[index]),
+    voice: index => ({ ...tapeOf(voices[index]), faderMoves: faders[index].moves }),
   }
 
   // For each millisecond, `energy` has the sum of the squared samples, and `treble` that of the
