@@ -3,13 +3,10 @@
 // takes their timing from the first knock that they hear, through a speaker that's 180 ms late.
 import assert from "node:assert/strict"
 import { test } from "node:test"
-import { setTimeout as sleep } from "node:timers/promises"
 import { withPage } from "./chromium.mjs"
 import { brightness, decibels, loudness, noteStarts, whileAudible } from "./ear.mjs"
-import {
-  arrowPresses, bandKey, bus, firstPhrase, phraseMs, rhythms, savedCode, takes,
-} from "./song.mjs"
-import { openStudio } from "./studio.mjs"
+import { bandKey, bus, firstPhrase, phraseMs, rhythms, savedCode, takes } from "./song.mjs"
+import { enterStudio } from "./studio.mjs"
 
 const latencyMs = 180
 const isBandLoud = process.env.LOUD_BAND === "on"
@@ -40,17 +37,8 @@ const { firstKnock, saved, output, voices } = await withPage(process.env.SITE, p
 const [rattles, creatures] = [voices.slice(0, 8), voices.slice(8, 16)]
 const [pluck, , chime, gulp, , horn] = voices.slice(16)
 
-async function playWholeGame({ send, evaluate, url }) {
-  const studio = (method, ...values) => evaluate(`studio.${method}(...${JSON.stringify(values)})`)
-  const source = `(${openStudio})(${JSON.stringify({ latencyMs, limiterMs })})`
-  await send("Page.enable")
-  await send("Page.addScriptToEvaluateOnNewDocument", { source })
-  await send("Page.navigate", { url })
-  while (!await evaluate(`!!document.querySelector("main")`)) await sleep(50)
-
-  // Nobody is looking, and painting is slow.
-  await evaluate(`document.body.style.display = "none"`)
-  for (let press = 0; press < arrowPresses; press++) await studio("press", "ArrowRight")
+async function playWholeGame(page) {
+  const studio = await enterStudio(page, { latencyMs, limiterMs })
   if (isBandLoud) await studio("press", "ArrowUp")
   await studio("press", " ")
   await studio("listenUntil", 1000)
@@ -70,7 +58,7 @@ async function playWholeGame({ send, evaluate, url }) {
 
   const voices = []
   for (let index = 0; index < 23; index++) voices.push(await studio("voice", index))
-  const saved = await evaluate(`(${savedCode})("${bandKey}")`)
+  const saved = await page.evaluate(`(${savedCode})("${bandKey}")`)
   return { firstKnock, saved, output: await studio("output"), voices }
 }
 

@@ -39,8 +39,9 @@ const buses = {
   },
 }
 
-const { key, stepMs, stepCount, wobbles, springWobbles, grids } = buses[bus]
+const { key, stepCount, wobbles, springWobbles, grids } = buses[bus]
 
+export const { stepMs } = buses[bus]
 export const bandKey = key
 export const arrowPresses = Object.keys(buses).indexOf(bus)
 export const phraseMs = stepCount * stepMs

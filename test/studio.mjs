@@ -1,11 +1,28 @@
+import { setTimeout as sleep } from "node:timers/promises"
+import { arrowPresses } from "./song.mjs"
+
+// Opens the song's bus in the studio. Returns a function that calls the studio's methods.
+export async function enterStudio({ send, evaluate, url }, settings) {
+  const studio = (method, ...values) => evaluate(`studio.${method}(...${JSON.stringify(values)})`)
+  const source = `(${openStudio})(${JSON.stringify(settings)})`
+  await send("Page.enable")
+  await send("Page.addScriptToEvaluateOnNewDocument", { source })
+  await send("Page.navigate", { url })
+  while (!await evaluate(`!!document.querySelector("main")`)) await sleep(50)
+
+  // Nobody is looking, and painting is slow.
+  await evaluate(`document.body.style.display = "none"`)
+  for (let press = 0; press < arrowPresses; press++) await studio("press", "ArrowRight")
+  return studio
+}
+
 // This runs in the page, before the game does. It gives the game an AudioContext that renders real
 // sound offline, a frame at a time, and has the page's clock follow that. So a slow machine records
 // the same samples as a fast one. Times are in milliseconds of the recording.
-export function openStudio({ latencyMs, limiterMs }) {
+function openStudio({ latencyMs, limiterMs, longestMs = 200_000 }) {
   // The game's own waves are at another rate.
   const sampleRate = 44_100
   const frameSamples = 2048
-  const longestMs = 200_000
   const limiterSamples = Math.floor(limiterMs * sampleRate / 1000)
 
   const voices = []
@@ -123,6 +140,8 @@ export function openStudio({ latencyMs, limiterMs }) {
       document.querySelector("main").dispatchEvent(event)
       await settle()
     },
+
+    written,
 
     // A phone does this to the sound when a call comes.
     interrupt() { isRunning = false },

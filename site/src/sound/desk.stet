@@ -8,8 +8,9 @@ import ./wave { Wave, decay, noise, sample_rate }
 // Web Audio's compressor looks this many seconds ahead, so everything comes out that much later.
 pub const limiter_delay = 0.006
 
-// A tight tendril takes this many decibels off a rattle's top.
+// A tight tendril takes this many decibels off a rattle's top, which is all above this frequency.
 const deepest_muffle = 14.0
+const muffled_above = 1100.0
 
 data Channel { buffer: AudioBuffer, muffler: BiquadFilterNode, fader: GainNode }
 
@@ -48,7 +49,7 @@ fn Desk.channel(self, voice: Voice) -> Channel {
 }
 
 fn channel_for(voice: Voice, context: AudioContext, output: AudioNode) -> Channel {
-  muffler = BiquadFilterNode(context, type: :highshelf, frequency: 1100)
+  muffler = BiquadFilterNode(context, type: :highshelf, frequency: muffled_above)
   fader = GainNode(context)
   muffler.connect(fader).connect(StereoPannerNode(context, pan: pan_of(voice))).connect(output)
   Channel { buffer: buffer_of([wave_of(voice)]), muffler, fader }
