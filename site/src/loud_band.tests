@@ -121,12 +121,12 @@ test "the switch turns the bullfrog up and down, and leaves the stop arm and its
   wait_for_heading(tab, "Tap along with the creaking stop arm")
   expect band_volumes(1) == [28] and volume_of(:stop_arm) == 95
   press_and_listen(tab, "up")
-  expect band_volumes(1) == [60] and volume_of(:stop_arm) == 95
+  expect band_volumes(1) == [55] and volume_of(:stop_arm) == 95
   _ = tap_along(tab, :rattle(:stop_arm), [0])
-  expect band_volumes(1) == [60] and volume_of(:stop_arm) == 89
+  expect band_volumes(1) == [49] and volume_of(:stop_arm) == 89
   tab.set_frame_rate(60)
   wait(200ms)
-  for (key, volume) in [("up", 60), ("down", 26)] {
+  for (key, volume) in [("up", 49), ("down", 26)] {
     tab.press(key)
     wait(20ms)
     expect band_volumes(1) == [volume] and volume_of(:stop_arm) == 89 and turns(tab) == 1
@@ -178,7 +178,7 @@ test "the setting outlasts a change of bus, a reload and Start over" {
 
 test "the switch doesn't end a pause, and the count-in has the band up, but under the rattle" {
   set_time_limit(120s)
-  (hits, lead, band) = each((2, 83, 60), (7, 53, 52), (9, 39, 38))
+  (hits, lead, band) = each((2, 83, 43), (7, 53, 20), (9, 39, 20))
   tab = open_saved_game(1)
   tab.press("space")
   wait_for_heading(tab, "Tap along with the creaking stop arm")
@@ -191,6 +191,22 @@ test "the switch doesn't end a pause, and the count-in has the band up, but unde
   listen_to(:rattle(:stop_arm), 1)
   expect heading(tab) == "Listen…" and turns(tab) == hits
   expect volume_of(:stop_arm) == lead and band_volumes(1) == [band]
+}
+
+test "a loud band gives way to the spring, comes up once it's silent, and gives way to its count-in" {
+  set_time_limit(120s)
+  tab = open_saved_game(7)
+  for key in ["up", "space"] { tab.press(key) }
+  wait_for_heading(tab, "Tap along with the spring in the last seat")
+  listen_to(:rattle(:spring), 7)
+  expect volume_of(:spring) == 70 and band_volumes(7) == [52; 7]
+  _ = tap_along(tab, :rattle(:spring), [0; 21])
+  expect volume_of(:spring) == 0 and band_volumes(7) == [60; 7]
+  tab.press("escape")
+  listen_for(1s)
+  tab.press("space")
+  listen_to(:rattle(:spring), 1)
+  expect heading(tab) == "Listen…" and volume_of(:spring) == 29 and band_volumes(7) == [21; 7]
 }
 
 test "the last solo, the horn, the party and the link are the same either way" {

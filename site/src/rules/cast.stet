@@ -13,16 +13,17 @@ pub table Creature | title: Str      | job: Str {
   spring_peeper    | "Spring peeper" | "lead vocals"
 }
 
-// Loudness is a percentage.
-pub table Rattle | title: Str                | loudness: Int | creature: Creature {
-  mirror         | "loose mirror"            | 100           | :bullfrog
-  stop_arm       | "creaking stop arm"       | 95            | :katydid
-  drip           | "drip on the bonnet"      | 90            | :field_cricket
-  fan            | "driver's fan"            | 86            | :green_frog
-  lunchbox       | "lost lunchbox"           | 82            | :cricket_frog
-  bottle         | "rolling bottle"          | 78            | :barking_frog
-  buckle         | "swinging buckle"         | 74            | :tree_cricket
-  spring         | "spring in the last seat" | 70            | :spring_peeper
+// Loudness is a percentage. So is dulling, which is how much quieter it sounds when it's fully
+// muffled, at the same volume. That depends on its voice, and sound/desk.tests measures it.
+pub table Rattle | title: Str                | loudness: Int | dulling: Int | creature: Creature {
+  mirror         | "loose mirror"            | 100           | 25           | :bullfrog
+  stop_arm       | "creaking stop arm"       | 95            | 36           | :katydid
+  drip           | "drip on the bonnet"      | 90            | 33           | :field_cricket
+  fan            | "driver's fan"            | 86            | 34           | :green_frog
+  lunchbox       | "lost lunchbox"           | 82            | 14           | :cricket_frog
+  bottle         | "rolling bottle"          | 78            | 34           | :barking_frog
+  buckle         | "swinging buckle"         | 74            | 45           | :tree_cricket
+  spring         | "spring in the last seat" | 70            | 12           | :spring_peeper
 }
 
 pub const rattle_count = Rattle.all.size

@@ -94,11 +94,12 @@ pub fn Game.stage(self, now: Int) -> Stage {
   if tendril.is_tight() { :holding(rattle) } else { :winding(rattle) }
 }
 
-// How much of a rattle the vine has covered, as a percentage.
-pub fn Game.grip(self, rattle: Rattle) -> Int {
+// How much of a rattle the vine has covered, as a percentage, or will have after some more hits.
+pub fn Game.grip(self, rattle: Rattle, more_hits: Int = 0) -> Int {
   if Int(rattle) < @band.songs.size { return 100 }
   match @tendril {
-    some(tendril) if Int(rattle) == @band.songs.size => 100 * tendril.turns / tendril.most_turns()
+    some(tendril) if Int(rattle) == @band.songs.size =>
+      min(100 * (tendril.turns + more_hits) / tendril.most_turns(), 100)
     else => 0
   }
 }

@@ -10,6 +10,9 @@ const most_damping = 58
 
 const loud_band_volume = 60
 
+// Up to this many hits can muffle a rattle between a creature's note and one of its own nearby.
+const hits_ahead = 3
+
 pub data Level { volume: Int, muffling: Int }
 
 // Each list is in the order of the cast.
@@ -43,13 +46,17 @@ fn rattle_level(game: Game, rattle: Rattle, now: Int, is_counting_in: Bool) -> L
     :holding(lead) if lead == rattle and not is_counting_in => silent
     :winding(lead) | :holding(lead) => {
       grip = game.grip(lead)
-      volume = lead.loudness * (100 - most_damping * grip / 100) / 100
+      volume = damped_volume(lead, grip)
 
       // The others fade along with the lead, or the player would be drawn off to follow them.
       Level { volume: if lead == rattle { volume } else { volume / 3 }, muffling: grip }
     }
     else => Level { volume: 10, muffling: 60 }
   }
+}
+
+fn damped_volume(lead: Rattle, grip: Int) -> Int {
+  lead.loudness * (100 - most_damping * grip / 100) / 100
 }
 
 fn creature_level(
@@ -62,11 +69,12 @@ fn creature_level(
 ) -> Level {
   volume = match game.stage(now) {
     :solo(rattle) => if rattle.creature == creature { 100 } else { 45 }
-    :winding(lead) | :holding(lead) if is_band_loud =>
-      loud_volume_behind(rattle_level(game, lead, now, is_counting_in))
-
-    // Muffling takes more off the lead than its volume shows, so the band has to fade with it.
-    :winding(lead) | :holding(lead) => 15 + 13 * (100 - game.grip(lead)) / 100
+    :holding(_) if is_band_loud and not is_counting_in => loud_band_volume
+    :winding(lead) | :holding(lead) => {
+      // Muffling takes more off the lead than its volume shows, so the band has to fade with it.
+      quiet = 15 + 13 * (100 - game.grip(lead)) / 100
+      if is_band_loud { room_behind(game, lead).clamp(quiet, loud_band_volume) } else { quiet }
+    }
     :horn => 15
     :party if spotlight is some(rattle) => if rattle.creature == creature { 100 } else { 15 }
     :party => 75
@@ -75,9 +83,11 @@ fn creature_level(
   Level { volume, muffling: 0 }
 }
 
-// Even a loud band stays under a lead that can be heard, since the player follows the loudest part.
-fn loud_volume_behind(lead: Level) -> Int {
-  if lead.volume == 0 { loud_band_volume } else { min(loud_band_volume, lead.volume - 1) }
+// The highest volume that leaves the lead the loudest part. It's five sixths of how loud the lead
+// will soon sound, since at the same volume the bullfrog's low notes are louder than a rattle.
+fn room_behind(game: Game, lead: Rattle) -> Int {
+  grip = game.grip(lead, more_hits: hits_ahead)
+  damped_volume(lead, grip) * (10_000 - lead.dulling * grip) * 5 / 60_000
 }
 
 // Someone with their eyes shut can always tell which part to follow, and when they're on their own.
@@ -127,18 +137,20 @@ pub proof fn a_loud_band_is_only_louder(
   claim on.rattles[Int(rattle)] == off.rattles[Int(rattle)] and loud.muffling == quiet.muffling
   claim if game.stage(now) is :solo(_) | :horn | :party { loud == quiet }
 
-  // It's at 60 unless that would match or pass a lead that can be heard.
-  claim if game.stage(now) is :winding(lead) | :holding(lead) {
-    if 0 < on.rattles[Int(lead)].volume <= 60 {
-      loud.volume == on.rattles[Int(lead)].volume - 1
-    } else {
-      loud.volume == 60
-    }
+  // It's at 60 in the phrase from memory, and at least 50 on a slack tendril.
+  claim if game.stage(now) is :holding(_) and not is_counting_in { loud.volume == 60 }
+  claim if game.stage(now) is :winding(_) and game.tendril is some(tendril) and tendril.turns == 0 {
+    loud.volume >= 50
   }
 
-  // Giving way to the lead never leaves the switch doing nothing, or turning the band down.
+  // It's never over five sixths of a lead that can be heard.
+  claim if game.stage(now) is :winding(lead) | :holding(lead) and on.rattles[Int(lead)].volume > 0 {
+    6 * loud.volume <= 5 * on.rattles[Int(lead)].volume
+  }
+
+  // Giving way to the lead never turns the band down.
   claim if game.stage(now) is :winding(_) | :holding(_) {
-    15 <= quiet.volume <= 28 <= loud.volume and quiet.volume < loud.volume
+    15 <= quiet.volume <= 28 and quiet.volume <= loud.volume <= 60
   }
 }
 

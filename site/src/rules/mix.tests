@@ -42,7 +42,7 @@ test "the band fades as the tendril tightens" {
   expect heard == [28, 26, 25, 23, 22, 20, 19, 17, 16, 15]
 }
 
-test "a loud band is at 60, or just under a lead that has sunk that far, until the lead is silent" {
+test "a loud band sinks ahead of the lead, and is at 60 once the lead is silent" {
   var game = game_after(1), leads = List<Int>(), band = List<Int>()
   for _ in 0..10 {
     mix = mix_at(game, game.solo_ends, is_band_loud: true)
@@ -52,14 +52,14 @@ test "a loud band is at 60, or just under a lead that has sunk that far, until t
   }
 
   expect leads == [95, 89, 83, 76, 71, 65, 58, 53, 46, 0]
-  expect band == [60, 60, 60, 60, 60, 60, 57, 52, 45, 60]
+  expect band == [55, 49, 43, 36, 31, 26, 20, 20, 20, 60]
   count_in = mix_at(game, game.solo_ends, is_counting_in: true, is_band_loud: true)
-  expect count_in.rattles[1].volume == 39 and count_in.creatures[0].volume == 38
+  expect count_in.rattles[1].volume == 39 and count_in.creatures[0].volume == 20
 }
 
-test "a loud band doesn't tie with a lead that's at just 60" {
-  var game = game_after(2)
-  for _ in 0..7 { _ = hit(edit game) }
+test "behind the buckle, which muffling dulls the most, a loud band sinks as far as a quiet one" {
+  var game = game_after(6)
+  for _ in 0..17 { _ = hit(edit game) }
   mix = mix_at(game, game.solo_ends, is_band_loud: true)
-  expect mix.rattles[2].volume == 60 and volumes(mix.creatures[..2]) == [59, 59]
+  expect mix == mix_at(game, game.solo_ends) and volumes(mix.creatures[..6]) == [15; 6]
 }

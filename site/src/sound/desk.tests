@@ -98,3 +98,11 @@ test "however a tendril is wound, no creature within 320 ms of its rattle's note
     }
   }
 }
+
+test "each rattle's dulling is what muffling takes off it, rounded up" {
+  set_time_limit(120s)
+  rattle = Rattle.all[each(0..8)]
+  clatter = wave_of(:rattle(rattle))
+  lost = 100.0 - 100.0 * loudest(muffled(clatter, 100)) / loudest(clatter)
+  expect lost.ceil() == F64(rattle.dulling)
+}
