@@ -12,6 +12,9 @@ pub const limiter_delay = 0.006
 const deepest_muffle = 14.0
 const muffled_above = 1100.0
 
+// A fader or a muffler goes about two thirds of the way to its new setting in this many seconds.
+const glide = 0.03
+
 data Channel { buffer: AudioBuffer, muffler: BiquadFilterNode, fader: GainNode }
 
 pub type Desk { pub readonly context: AudioContext, channels: Map<Voice, Channel>, wind: GainNode }
@@ -33,8 +36,8 @@ pub fn Desk.play(self, cue: Cue) {
 
 pub fn Desk.set_level(self, voice: Voice, level: Level) {
   (channel, now) = (@channel(voice), @context.current_time)
-  channel.fader.gain.set_target_at_time(F64(level.volume) / 100.0, now, 0.03)
-  channel.muffler.gain.set_target_at_time(-deepest_muffle * F64(level.muffling) / 100.0, now, 0.03)
+  channel.fader.gain.set_target_at_time(F64(level.volume) / 100.0, now, glide)
+  channel.muffler.gain.set_target_at_time(-deepest_muffle * F64(level.muffling) / 100.0, now, glide)
 }
 
 pub fn Desk.gust(self) {

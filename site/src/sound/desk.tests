@@ -3,8 +3,10 @@
 import math { tau }
 import ../rules/buses { Bus }
 import ../rules/cast { Creature, Rattle }
+import ../rules/game { Game }
 import ../rules/mix { Mix, mix_at }
 import ../rules/players { game_after, hit }
+import ../rules/playhead { Playhead, Reading }
 import ../rules/tendril { window_ms }
 import ../rules/tunes
 import ./wave { sample_count }
@@ -94,6 +96,40 @@ test "however a tendril is wound, no creature within 320 ms of its rattle's note
             expect_band_under(note, looser, calls[..won])
           }
         }
+      }
+    }
+  }
+}
+
+// The faders at a time in the song.
+fn mix_when(time: Int, playhead: Playhead, game: Game, is_band_loud: Bool) -> Mix {
+  written = playhead.origin + time
+  reading = Reading { written, heard: written, stamp: 0, is_running: true }
+  playhead.coming_mix(game, reading, none, is_band_loud)
+}
+
+test "wherever a pause falls, each note of its count-in is louder than the band" {
+  set_time_limit(120s)
+  (bus, is_band_loud) = (each(Bus.school, :church, :tour), each(false, true))
+  calls = loudest_calls(bus)
+  for won in 1..8 {
+    clatter = wave_of(:rattle(Rattle.all[won]))
+
+    // Until the first hit, the solo may play over a count-in.
+    var game = game_after(won, bus: bus)
+    while hit(edit game) != :swallowed {
+      tendril = copy game.tendril else panic("there's a rattle left")
+      var playhead = Playhead()
+      playhead.resume(edit game, Reading { written: 0, heard: 0, stamp: 0, is_running: true })
+      for note in tendril.rhythm.notes_between(tendril.due - bus.phrase_ms, tendril.due) {
+        mixes = List.filled_by(50, ms => mix_when(note.at + ms, playhead, game, is_band_loud))
+        lead = mixes[0].rattles[won]
+
+        // A tight rattle's fader may start to close before the note has died away.
+        open_ms = mixes.count(mix => mix.rattles[won] == lead)
+        heard = muffled(clatter, lead.muffling)
+          .shaped(time => decay(max(time - F64(open_ms) / 1000.0, 0.0), glide))
+        expect_band_under(F64(lead.volume) * loudest(heard), mixes[0], calls[..won])
       }
     }
   }
