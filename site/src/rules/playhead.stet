@@ -13,9 +13,6 @@ const lookahead_ms = 400
 // Faders move this far ahead of the song, so that a rattle's first note is at full volume.
 const fader_lead_ms = 150
 
-// A count-in's last note may be just a step before the one that's due, and gets this long to speak.
-const attack_ms = 10
-
 // One look at the speaker's clock. It has made its sound up to `written`, but that takes a while to
 // come out, and at the page's time `stamp` only `heard` had reached the ear. A browser may stop the
 // sound and its clock, as a phone does for a call.
@@ -153,11 +150,15 @@ pub fn Playhead.coming_mix(
 
   written = reading.written - @origin
   last_step = @judged_from + window_ms - game.bus().step_ms
+
+  // A tight rattle's fader has the count-in's last step to close in. If there's a note on that
+  // step, it waits as long as it can, or the band would be louder than what's left of the note.
+  ends_on_a_note = game.tendril is some(tendril) and tendril.rhythm.since_note(last_step) == 0
   mix_at(
     game,
     written + fader_lead_ms,
     spotlight: spotlight,
-    is_counting_in: written < last_step + attack_ms,
+    is_counting_in: if ends_on_a_note { written < @judged_from } else { written <= last_step },
     is_band_loud: is_band_loud,
   )
 }
