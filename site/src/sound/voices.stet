@@ -63,7 +63,8 @@ fn boing() -> Wave {
 // rattle, or it would drown out the lead.
 fn call(creature: Creature) -> Wave {
   match creature {
-    :bullfrog => rum().finished(0.2)
+    // At 0.2, its lowest note would tie with a tight buckle in a count-in.
+    :bullfrog => rum().finished(0.198)
     :katydid => rasp().finished(0.1)
     :field_cricket => chirp().finished(0.06)
     :green_frog => gunk().finished(0.17)
