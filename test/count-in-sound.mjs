@@ -44,6 +44,9 @@ async function playWithPauses(page) {
         await studio("press", "Escape")
         await studio("listenUntil", await studio("written") + 500)
         const firstNote = await carryOn()
+
+        // The frame after this is just in time to cue that note.
+        if (note === 3 * count) await studio("freezeFor", 300)
         start += firstNote - timeOf(note - count)
         for (let ago = count; ago > 0; ago--) countedIn[index].push(timeOf(note - ago))
       }

@@ -108,7 +108,7 @@ function openStudio({ latencyMs, limiterMs, longestMs = 200_000 }) {
   }
 
   let frames = 0
-  async function runFrame() {
+  async function runFrame({ isFrozen = false } = {}) {
     if (!isRunning) throw new Error("the game hasn't woken the speaker")
 
     // Web Audio rounds this time up to a whole block of samples.
@@ -118,6 +118,7 @@ function openStudio({ latencyMs, limiterMs, longestMs = 200_000 }) {
     await rendered
     for (const track of [output, ...voices]) record(track, frames * frameSamples)
     frames++
+    if (isFrozen) return
 
     for (const [id, { run, due }] of [...timers]) {
       if (due <= performance.now() && timers.delete(id)) run()
@@ -139,6 +140,12 @@ function openStudio({ latencyMs, limiterMs, longestMs = 200_000 }) {
       Object.defineProperty(event, "timeStamp", { value: pageTimeOfHearing(time) })
       document.querySelector("main").dispatchEvent(event)
       await settle()
+    },
+
+    // The sound goes on, but the page gets no frame.
+    async freezeFor(duration) {
+      const end = written() + duration
+      while (written() < end) await runFrame({ isFrozen: true })
     },
 
     written,

@@ -1,8 +1,8 @@
 import test_tabs { css, wait }
 import ./listener {
   FakeSpeaker, full_band, heading, heard, interrupt, latency_ms, listen_for, listen_to, mirror,
-  next_note, open_game, open_saved_game, stall_for, start_game, tap_along, times_of, volume_of,
-  wait_for_heading, wait_until,
+  next_note, notes_during, open_game, open_saved_game, stall_for, start_game, tap_along, times_of,
+  volume_of, wait_for_heading, wait_until,
 }
 import ./sound/speaker { Speaker }
 import ./rules/playhead { Reading }
@@ -155,6 +155,24 @@ test "a page that stalls costs no turns, and counts the player in again" {
   expect tab.count(css(".turn.done")) == 10 and heading(tab) == "Listen…"
   _ = tap_along(tab, mirror, [0; 6])
   expect heading(tab) == "Swallowed!"
+}
+
+test "a stall that misses a knock of a count-in starts it again, and a shorter one keeps its beat" {
+  set_time_limit(120s)
+  tab = start_game()
+  _ = tap_along(tab, mirror, [0; 12])
+  _ = tap_along(tab, mirror, [-30, 10])
+  tab.press("escape")
+  tab.press("space")
+  first_knock = Speaker.read_clock().written + 400
+  stall = each(2200ms, 200ms)
+  stall_for(stall)
+  knocks = notes_during(mirror, () => listen_to(mirror, 4))[..4]
+  expect knocks.map(at => at - knocks[0]) == [0, 640, 1280, 1920]
+  expect (knocks[0] == first_knock) == (stall == 200ms)
+  expect heading(tab) == "Listen…" and tab.count(css(".berry.done")) == 2
+  _ = tap_along(tab, mirror, [50, -70])
+  expect tab.stored(:unsent, "kudzu-band") == `"-30.650.1330.1850"`
 }
 
 test "the tap that brings the sound back after a call isn't a miss, and there's a count-in" {
