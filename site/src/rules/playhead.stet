@@ -80,11 +80,14 @@ pub fn Playhead.follow(
   @song_time(reading, page_time, lag)
 }
 
-// Whether it's too late to hand over the horn, or a note that the player will be judged against.
+// Whether it's too late to hand over the horn, a note that the player will be judged against, or a
+// note of the phrase that counts them in.
 spec fn Playhead.would_lose_a_sound(self, game: Game, reading: Reading) -> Bool {
   any time in @cued_until..(reading.written - @origin) {
     belongs(game, :effect(:horn), time)
-      or (game.tendril is some(tendril) and time >= tendril.due and tendril.rhythm.sounds_at(time))
+      or (game.tendril is some(tendril)
+        and tendril.rhythm.sounds_at(time)
+        and (time >= tendril.due or tendril.due - game.bus().phrase_ms <= time < @judged_from))
   }
 }
 

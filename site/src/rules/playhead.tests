@@ -2,6 +2,8 @@ import ./buses { Bus }
 import ./players { game_after, hit }
 
 type Wobble = Int where -120 <= it <= 120
+type Hits = Int where 0 <= it < 140
+type Freeze = Int where 0 <= it <= 4000
 
 fn reading_at(written: Int) -> Reading {
   Reading { written, heard: written - 200, stamp: 5000, is_running: true }
@@ -47,6 +49,42 @@ test "wherever a pause falls, tapping along with the count-in leaves the game as
     expect playhead.judge(edit paused, note + wobbles[0]) == hit(edit game, late: wobbles[0])
     expect paused == game
   }
+}
+
+test "however the page freezes, nobody is judged until a whole phrase has counted them in" (
+  bus: Bus,
+  hits: Hits,
+  freezes: List<(Freeze, Bool)>,
+) {
+  var game = game_after(0, bus: bus), playhead = Playhead()
+  for _ in 0..hits { _ = hit(edit game) }
+  paused = copy game
+  tendril = paused.tendril else panic("there's a rattle left")
+  lead = Voice.rattle(Rattle.all[game.band.songs.size])
+  playhead.resume(edit game, reading_at(0))
+
+  // Each freeze may have an ordinary frame before it, and after the last they're all ordinary.
+  gaps = freezes.flat_map(((freeze, is_spaced)) => if is_spaced { [200, freeze] } else { [freeze] })
+  var written = 0, frame = 0, sounded = List<Int>()
+  while written - playhead.origin < playhead.judged_from {
+    written += gaps.get(frame) else 200
+    frame += 1
+    game.pass_time(playhead.follow(edit game, reading_at(written), 5000, 0))
+    cues = playhead.next_cues(game, reading_at(written))
+    sounded.append(cues.filter(cue => cue.voice == lead).map(cue => cue.at))
+  }
+
+  expect game == paused
+  for note in tendril.rhythm.notes_between(tendril.due - bus.phrase_ms, tendril.due) {
+    expect sounded.has(playhead.origin + note.at)
+  }
+}
+
+test "a freeze in a solo that's no count-in keeps its beat" {
+  var game = game_after(1), playhead = Playhead()
+  _ = playhead.advance(reading_at(game.solo_ends - 2560))
+  _ = playhead.follow(edit game, reading_at(game.solo_ends), 5000, 0)
+  expect playhead.origin == 0
 }
 
 test "the party resumes where it stopped, so the horn isn't heard again" {
