@@ -51,6 +51,9 @@ pub fn play() {
   reading = Speaker.read_clock()
   @position.resume(edit @game, reading)
   @now = follow_song(reading, F64(reading.stamp))
+
+  // A page that froze before its next frame would leave these no time to move for the count-in.
+  set_faders(reading)
   @recent_taps = []
   @mode = :playing
 }
@@ -139,13 +142,16 @@ fn follow_song(reading: Reading, page_time: F64) -> Int {
 
 // Tells the speaker what's coming up.
 fn conduct(reading: Reading) {
+  set_faders(reading)
+  for cue in @position.next_cues(@game, reading) { Speaker.play(cue) }
+}
+
+fn set_faders(reading: Reading) {
   coming = @position.coming_mix(@game, reading, @spotlight, keepsake.is_band_loud)
   if @last_mix != some(coming) {
     Speaker.set_mix(coming)
     @last_mix = coming
   }
-
-  for cue in @position.next_cues(@game, reading) { Speaker.play(cue) }
 }
 
 task keep_time {

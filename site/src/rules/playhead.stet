@@ -70,7 +70,11 @@ pub fn Playhead.follow(
   }
 
   next_needed = match game.tendril {
-    some(tendril) => tendril.rhythm.next_note(max(tendril.due, @cued_until))
+    some(tendril) => {
+      (rhythm, due) = (tendril.rhythm, tendril.due)
+      in_count_in = rhythm.next_note(max(due - game.bus().phrase_ms, @cued_until))
+      if in_count_in < @judged_from { in_count_in } else { rhythm.next_note(max(due, @cued_until)) }
+    }
     none => game.solo_ends
   }
 
