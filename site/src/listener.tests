@@ -1,6 +1,6 @@
 // A fake speaker, and a player who has their eyes shut and goes only by what comes out of it.
 import json
-import test_tabs { BrowserTab, css, open_tab, wait }
+import test_tabs { BrowserTab, css, open_blank_tab, open_tab, wait }
 import ./rules/buses { Bus }
 import ./rules/cast { Rattle }
 import ./rules/mix { Mix }
@@ -180,6 +180,17 @@ pub fn open_saved_game(won: Int, bus: Bus = :school) -> BrowserTab {
   tab.store(:unsent, key_of(bus), save_of(bus, won))
   for _ in 0..Int(bus) { tab.press("right") }
   tab.reload()
+  tab
+}
+
+// Opens the school bus on a touch screen, whose buttons are larger.
+pub fn open_on_phone(width: Int, height: Int, won: Int = 0) -> BrowserTab {
+  tab = open_blank_tab()
+  tab.add_touch_screen()
+  tab.resize(width, height)
+  tab.visit("/")
+  tab.set_frame_rate(5)
+  tab.store(:unsent, key_of(:school), save_of(:school, won))
   tab
 }
 

@@ -1,7 +1,7 @@
 import test_tabs { BrowserTab, css }
 import ./listener {
-  FakeSpeaker, full_band, heading, listen_for, listen_to, mirror, open_game, open_saved_game,
-  start_game, tap_along, times_of, turns,
+  FakeSpeaker, full_band, heading, listen_for, listen_to, mirror, open_game, open_on_phone,
+  open_saved_game, shown_bus, start_game, tap_along, times_of, turns, wait_for_heading, wait_until,
 }
 import ./rules/score { Effect }
 import ./sound/speaker { Speaker }
@@ -147,4 +147,44 @@ test "the touch that starts the game doesn't press a button that moves under it"
   tab.finger_down(css("main"), controls.x - 50.0, controls.y + controls.height / 2.0)
   tab.finger_up()
   expect heading(tab) == "Listen…" and tab.count(css("dialog")) == 0
+}
+
+test "the touch that wins the mirror doesn't press Start over, though that appears under it" {
+  set_time_limit(120s)
+  tab = open_on_phone(390, 800)
+  tab.press("space")
+  listen_to(mirror, 4)
+  _ = tap_along(tab, mirror, [0; 15])
+  listen_to(mirror, 1)
+  tab.finger_down(css("main"), 223.0, 38.0)
+  listen_for(90ms)
+  tab.finger_up()
+  start_over = tab.bounding_box("Start over")
+  expect start_over.x < 223.0 < start_over.x + start_over.width
+  expect heading(tab) == "Swallowed!" and tab.count(css("dialog")) == 0
+  listen_to(:creature(:bullfrog), 1)
+  tab.tap("Start over")
+  expect tab.is_visible("Start over on the school bus?") and effect_count() == 16
+}
+
+test "a touch that's down as the party starts doesn't choose the bus that appears under it" {
+  set_time_limit(120s)
+  tab = open_on_phone(320, 568, won: 8)
+  tab.press("space")
+  wait_for_heading(tab, "…toot")
+  party = times_of(:effect(:horn))[0] + 1920
+  wait_until(party - 200)
+  tab.finger_down(css("main"), 160.0, 85.0)
+  wait_for_heading(tab, "The bus is yours")
+  tab.finger_up()
+  expect heading(tab) == "The bus is yours" and shown_bus(tab) == :school
+}
+
+test "dismissing a toast during play isn't a tap" {
+  set_time_limit(120s)
+  tab = open_saved_game(8)
+  tab.click("Copy a link to your band")
+  for key in ["right", "space"] { tab.press(key) }
+  tab.click("Dismiss")
+  expect not tab.is_visible("Dismiss") and heading(tab) == "Listen…" and effect_count() == 0
 }
