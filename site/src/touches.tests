@@ -1,4 +1,4 @@
-import test_tabs { BrowserTab, css }
+import test_tabs { BoundingBox, BrowserTab, css }
 import ./listener {
   FakeSpeaker, full_band, heading, listen_for, listen_to, mirror, open_game, open_on_phone,
   open_saved_game, shown_bus, start_game, tap_along, times_of, turns, wait_for_heading, wait_until,
@@ -159,9 +159,9 @@ test "the touch that wins the mirror doesn't press Start over, though that appea
   tab.finger_down(css("main"), 223.0, 38.0)
   listen_for(90ms)
   tab.finger_up()
+  expect heading(tab) == "Swallowed!" and tab.count(css("dialog")) == 0
   start_over = tab.bounding_box("Start over")
   expect start_over.x < 223.0 < start_over.x + start_over.width
-  expect heading(tab) == "Swallowed!" and tab.count(css("dialog")) == 0
   listen_to(:creature(:bullfrog), 1)
   tab.tap("Start over")
   expect tab.is_visible("Start over on the school bus?") and effect_count() == 16
@@ -187,4 +187,63 @@ test "dismissing a toast during play isn't a tap" {
   for key in ["right", "space"] { tab.press(key) }
   tab.click("Dismiss")
   expect not tab.is_visible("Dismiss") and heading(tab) == "Listen…" and effect_count() == 0
+}
+
+fn press_at(tab: BrowserTab, box: BoundingBox, is_finger: Bool, meanwhile: fn()) {
+  (x, y) = (box.x + box.width / 2.0, box.y + box.height / 2.0)
+  if is_finger {
+    tab.finger_down(css("main"), x, y)
+    meanwhile()
+    tab.finger_up()
+  } else {
+    tab.point_at(css("main"), x, y)
+    tab.pointer_down()
+    meanwhile()
+    tab.pointer_up()
+  }
+}
+
+// A pause brings buttons, and takes away some of what a finger may have landed on.
+test "wherever a pause puts a button, a press that landed there as a tap is only a tap" {
+  set_time_limit(120s)
+  is_finger = each(true, false)
+  tab = open_on_phone(390, 800, won: each(0, 8))
+  for key in ["space", "escape"] { tab.press(key) }
+  paused = tab.screen()
+  for taps, box in tab.bounding_boxes(css(".buses button, .actions button")) {
+    tab.press("space")
+    press_at(tab, box, is_finger, () => tab.press("escape"))
+    expect tab.screen() == paused and effect_count() == taps + 1
+  }
+}
+
+test "a tap on a singer as the party starts gives it no solo, and the next touch does only that" {
+  set_time_limit(120s)
+  tab = open_on_phone(390, 800, won: 8)
+  tab.press("space")
+  singer = tab.bounding_boxes(css(".member"))[1]
+  press_at(tab, singer, true, () => wait_for_heading(tab, "The bus is yours"))
+  for solos in [0, 1] {
+    expect tab.count(css(`.member[aria-pressed="true"]`)) == solos
+    expect times_of(:effect(:rustle)).size == 1
+    press_at(tab, singer, true, () => {})
+  }
+}
+
+test "no press on any button is a tap" {
+  set_time_limit(120s)
+  tab = open_saved_game(8)
+  tab.press("space")
+  wait_for_heading(tab, "The bus is yours")
+  is_key = each(true, false)
+  for button in [
+    "Give the katydid a solo", "Loud band", "Copy a link to your band", "Dismiss", "Pause",
+    "Carry on", "Sound check", "Close", "Carry on", "Start over", "Cancel", "Carry on",
+    css(".choice", text: "Tour bus 0 of 8"),
+  ] {
+    if is_key { tab.press_in(button, "space") } else { tab.click(button) }
+    expect times_of(:effect(:rustle)).is_empty()
+  }
+
+  expect shown_bus(tab) == :tour
 }
