@@ -1,10 +1,12 @@
 // Kudzu Takes the Bus: a rhythm game for one key.
+import browser
 import widgets/dialog
 import widgets/toasts
 import ./bus_choice { BusChoice }
 import ./controls { Controls }
 import ./keepsake
 import ./loud_band
+import ./panel/button { is_on_button }
 import ./panel/panel { Panel }
 import ./scene/scene { Scene }
 import ./session
@@ -37,7 +39,7 @@ view Page() {
     on.pointerdown={touches.land(event)}
     on.pointerup={touches.lift(event)}
     on.pointerleave={touches.forget(event)}
-    on.touchend={touches.cancel_click(event)}
+    on.mount={touches.guard_buttons(element)}
   >
     <header>
       <h1>"Kudzu " <span>"Takes the Bus"</span></h1>
@@ -56,6 +58,7 @@ fn press_key(event: KeyEvent) {
   if event.key == "Escape" { return session.pause() }
   if event.key is "ArrowLeft" | "ArrowRight" { return bus_choice.press_arrow(event) }
   if event.key is "ArrowUp" | "ArrowDown" { return loud_band.press_arrow(event) }
+  if event.key == " " and is_on_button(event.handle) { return }
   if not takes_as_tap(event) { return }
   if session.mode == :playing { session.tap(event.time_stamp) } else { session.play() }
 }

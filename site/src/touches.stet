@@ -1,21 +1,26 @@
 // What a finger or the left mouse button does on the page. During play it taps as it lands.
 // Otherwise it starts the game as it lifts, since until then a browser may allow no sound, and the
-// touch may turn out to be a swipe.
+// touch may turn out to be a swipe. If it lands on a button it does neither, and if it doesn't, it
+// presses none.
 import browser
-import ./panel/button { focus_field, is_dialog_open }
+import ./panel/button { focus_field, is_dialog_open, is_in_button, is_on_button }
 import ./rules/game { Game }
 import ./session
 import ./sound/speaker { Speaker }
 
-// The pointers that are down, and will start the game when they lift.
+// The pointers that are down, and didn't land on a button.
+var field_pointers = Set<Int>()
+
+// Those of them that will start the game when they lift.
 var starters = Set<Int>()
-var did_last_lift_start = false
+var did_field_pointer_just_lift = false
 
 pub fn land(event: PointerEvent) {
-  if event.button != 0 { return }
+  if event.button != 0 or is_on_button(event.handle) { return }
+  @field_pointers.add(event.id)
   if session.mode == :playing {
     session.tap(event.time_stamp)
-  } else if can_start(event) {
+  } else if not is_dialog_open() {
     @starters.add(event.id)
   }
 }
@@ -24,8 +29,8 @@ pub fn lift(event: PointerEvent) {
   // The touch that starts the game isn't a tap, and makes no sound of its own.
   claim Game.tap never called and Speaker.play never called
 
-  @did_last_lift_start = @starters.has(event.id) and session.mode != :playing and can_start(event)
-  if @did_last_lift_start {
+  @did_field_pointer_just_lift = @field_pointers.has(event.id)
+  if @starters.has(event.id) and session.mode != :playing and can_start(event) {
     focus_field()
     session.play()
   }
@@ -33,7 +38,10 @@ pub fn lift(event: PointerEvent) {
   forget(event)
 }
 
-pub fn forget(event: PointerEvent) { _ = @starters.swap_remove(event.id) }
+pub fn forget(event: PointerEvent) {
+  _ = @field_pointers.swap_remove(event.id)
+  _ = @starters.swap_remove(event.id)
+}
 
 // A thumb that has rested on the page since before the game began mustn't end a later pause.
 task forget_once_playing {
@@ -42,12 +50,21 @@ task forget_once_playing {
   @starters.clear()
 }
 
-// Starting moves the buttons, and a browser would go on to click one that's now under the finger.
-pub fn cancel_click(event: BasicEvent) {
-  if @did_last_lift_start { event.prevent_default() }
+// A browser clicks whatever is under a finger as it lifts, and a button may have come there since
+// it landed. Canceling `touchend` wouldn't do, since that's lost if what the finger landed on has
+// gone.
+pub fn guard_buttons(field: HTMLElement) {
+  field.on_click(click => {
+    // A key's click has no count.
+    if click.detail > 0 and @did_field_pointer_just_lift and is_in_button(click.target) {
+      click.stop_propagation()
+      focus_field()
+    }
+
+    @did_field_pointer_just_lift = false
+  }, capture: true)
 }
 
 fn can_start(event: PointerEvent) -> Bool {
-  target = browser.event_of(event.handle)?.target?.as<Element>()
-  target?.closest("button") is none and not is_dialog_open()
+  not is_on_button(event.handle) and not is_dialog_open()
 }

@@ -1,10 +1,9 @@
-// The whole page is the instrument, so a button keeps its presses from counting as taps. It also
-// hands the focus back afterward, or the next Space would press it again.
+import browser
+
+// A button hands the focus back after a press, or the next Space would press it again.
 pub view Button(children: view(), on.press, ...button) {
   <button
     type="button"
-    on.pointerdown={event.stop_propagation()}
-    on.keydown={if event.key is " " | "Enter" { event.stop_propagation() }}
     on.click={
       focus_field()
       on.press()
@@ -18,3 +17,10 @@ pub view Button(children: view(), on.press, ...button) {
 pub fn focus_field() { Window.focus("field") }
 
 pub fn is_dialog_open() -> Bool { not Window.find("dialog[open]", "").is_empty() }
+
+// The whole page is the instrument, apart from its buttons. Those include a toast's and a dialog's.
+pub fn is_in_button(target: EventTarget?) -> Bool {
+  target?.as<Element>()?.closest("button") is not none
+}
+
+pub fn is_on_button(event: EventHandle) -> Bool { is_in_button(browser.event_of(event)?.target) }
