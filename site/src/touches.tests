@@ -247,3 +247,32 @@ test "no press on any button is a tap" {
 
   expect shown_bus(tab) == :tour
 }
+
+test "Space carries on after a double click on Pause, and presses a button that Tab has reached" {
+  set_time_limit(120s)
+  tab = open_on_phone(1000, 700)
+  tab.press("space")
+  tab.double_click("Pause")
+  expect heading(tab) == "Paused"
+  tab.press("space")
+  expect heading(tab) == "Listen…" and tab.count(css("dialog")) == 0
+  listen_for(1s)
+  tab.click("Pause")
+  for _ in 0..5 { tab.press("tab") }
+  expect tab.is_focused("Sound check")
+  tab.press(each("space", "enter"))
+  expect tab.is_visible(css("#pad"))
+}
+
+test "Space is a hit after the mouse has slid off Start over" {
+  set_time_limit(120s)
+  tab = open_saved_game(1)
+  tab.press("space")
+  wait_for_heading(tab, "Tap along with the creaking stop arm")
+  tab.point_at("Start over", 10.0, 10.0)
+  tab.pointer_down()
+  tab.point_at(css("h1"), 10.0, 10.0)
+  tab.pointer_up()
+  _ = tap_along(tab, :rattle(:stop_arm), [0])
+  expect turns(tab) == 1 and tab.count(css("dialog")) == 0
+}
