@@ -276,3 +276,39 @@ test "Space is a hit after the mouse has slid off Start over" {
   _ = tap_along(tab, :rattle(:stop_arm), [0])
   expect turns(tab) == 1 and tab.count(css("dialog")) == 0
 }
+
+type Press = click | right_click | slide_off | touch | canceled_touch | swipe
+
+fn make_press(tab: BrowserTab, press: Press, target: Str) {
+  match press {
+    :click => tab.click(target)
+    :right_click => tab.right_click(target)
+    :slide_off => tab.drag(target, css(".roster"))
+    :touch => tab.tap(target)
+    :canceled_touch => {
+      tab.finger_down(target, 10.0, 10.0)
+      tab.cancel_touch()
+    }
+    :swipe => {
+      tab.finger_down(target, 10.0, 10.0)
+      tab.finger_move(target, 10.0, 200.0)
+      tab.finger_up()
+    }
+  }
+}
+
+test "however a press ends, and wherever the focus was, Space then taps or carries on" {
+  set_time_limit(120s)
+  (target, is_paused) = (each("Loud band", css("h1")), each(true, false))
+  tab = open_on_phone(1000, 700)
+  tab.press("space")
+  for press in Press.all {
+    if is_paused { tab.press("escape") }
+    tab.focus("Sound check")
+    make_press(tab, press, target)
+    (taps, was_paused) = (effect_count(), heading(tab) == "Paused")
+    tab.press("space")
+    expect heading(tab) != "Paused" and tab.is_focused(css("main"))
+    expect effect_count() == taps + (if was_paused { 0 } else { 1 })
+  }
+}
