@@ -39,6 +39,8 @@ view Page() {
     on.pointerdown={touches.land(event)}
     on.pointerup={touches.lift(event)}
     on.pointerleave={touches.forget(event)}
+    on.mousedown={touches.keep_focus(event)}
+    on.contextmenu={touches.take_focus()}
     on.mount={touches.guard_buttons(element)}
   >
     <header>

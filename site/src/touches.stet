@@ -16,6 +16,7 @@ var starters = Set<Int>()
 var did_field_pointer_just_lift = false
 
 pub fn land(event: PointerEvent) {
+  take_focus()
   if event.button != 0 or is_on_button(event.handle) { return }
   @field_pointers.add(event.id)
   if session.mode == :playing {
@@ -30,10 +31,7 @@ pub fn lift(event: PointerEvent) {
   claim Game.tap never called and Speaker.play never called
 
   @did_field_pointer_just_lift = @field_pointers.has(event.id)
-  if @starters.has(event.id) and session.mode != :playing and can_start(event) {
-    focus_field()
-    session.play()
-  }
+  if @starters.has(event.id) and session.mode != :playing and can_start(event) { session.play() }
 
   forget(event)
 }
@@ -41,6 +39,17 @@ pub fn lift(event: PointerEvent) {
 pub fn forget(event: PointerEvent) {
   _ = @field_pointers.swap_remove(event.id)
   _ = @starters.swap_remove(event.id)
+}
+
+// Only a key leaves the focus on a button, or the next Space would press it and not be a tap. A
+// long touch puts it there just before it asks for a menu, so this is called again then.
+pub fn take_focus() {
+  if not is_dialog_open() { focus_field() }
+}
+
+// A browser would give the focus to a button that's pressed, even if no click follows.
+pub fn keep_focus(event: PointerEvent) {
+  if not is_dialog_open() { event.prevent_default() }
 }
 
 // A thumb that has rested on the page since before the game began mustn't end a later pause.
@@ -58,7 +67,6 @@ pub fn guard_buttons(field: HTMLElement) {
     // A key's click has no count.
     if click.detail > 0 and @did_field_pointer_just_lift and is_in_button(click.target) {
       click.stop_propagation()
-      focus_field()
     }
 
     @did_field_pointer_just_lift = false

@@ -277,7 +277,7 @@ test "Space is a hit after the mouse has slid off Start over" {
   expect turns(tab) == 1 and tab.count(css("dialog")) == 0
 }
 
-type Press = click | right_click | slide_off | touch | canceled_touch | swipe
+type Press = click | right_click | slide_off | touch | long_touch | canceled_touch | swipe
 
 fn make_press(tab: BrowserTab, press: Press, target: Str) {
   match press {
@@ -285,6 +285,14 @@ fn make_press(tab: BrowserTab, press: Press, target: Str) {
     :right_click => tab.right_click(target)
     :slide_off => tab.drag(target, css(".roster"))
     :touch => tab.tap(target)
+
+    // A test's finger opens no menu, so this does what Chromium does for a real one.
+    :long_touch => {
+      tab.finger_down(target, 10.0, 10.0)
+      tab.focus("Loud band")
+      tab.fire_event(css("main"), "contextmenu")
+      tab.cancel_touch()
+    }
     :canceled_touch => {
       tab.finger_down(target, 10.0, 10.0)
       tab.cancel_touch()
