@@ -1,0 +1,44 @@
+// Nothing that's read or pressed runs off the sides of the screen, or into its neighbor.
+import test_tabs { BoundingBox, BrowserTab, css }
+import ./listener { FakeSpeaker, key_of, open_on_phone, save_of, wait_for_heading }
+import ./sound/speaker { Speaker }
+
+with test_tabs, Speaker = FakeSpeaker {}
+
+// Words that are side by side need a space's width between them. Their lines may touch.
+fn are_clear(a: BoundingBox, b: BoundingBox) -> Bool {
+  not a.overlaps(BoundingBox {
+    x: b.x - 3.0,
+    y: b.y + 0.5,
+    width: b.width + 6.0,
+    height: b.height - 1.0,
+  })
+}
+
+fn expect_to_fit(tab: BrowserTab, width: Int) {
+  expect not tab.overflows_horizontally(css("html, .member, .member b, .member small"))
+  words = tab.bounding_boxes(css("h1, .caption > *, .member b, .member small, .choice b"))
+  for box in words + tab.bounding_boxes(css("main button, .phrase, .tightness i")) {
+    expect box.x >= 0.0 and box.x + box.width <= F64(width)
+  }
+
+  for index, box in words { expect words[..index].all(other => are_clear(other, box)) }
+}
+
+test "the spring and the party fit a phone that's 320 by 568" {
+  set_time_limit(120s)
+  tab = open_on_phone(320, 568, won: 7)
+  tab.press("space")
+  wait_for_heading(tab, "Tap along with the spring in the last seat")
+  expect tab.count(css(".berry")) == 7
+  expect_to_fit(tab, 320)
+  tab.press("escape")
+  expect_to_fit(tab, 320)
+  tab.store(:unsent, key_of(:school), save_of(:school, 8))
+  tab.press("space")
+  wait_for_heading(tab, "The bus is yours")
+  tab.press("escape")
+  expect tab.texts(css(".member b")).size == 8
+  expect_to_fit(tab, 320)
+  expect tab.bounding_box(css("main")).height == 568.0
+}
