@@ -1,6 +1,8 @@
 // Nothing that's read or pressed runs off the sides of the screen, or into its neighbor.
+import json
 import test_tabs { BoundingBox, BrowserTab, css }
 import ./listener { FakeSpeaker, key_of, open_on_phone, save_of, wait_for_heading }
+import ./rules/cast { Rattle }
 import ./sound/speaker { Speaker }
 
 with test_tabs, Speaker = FakeSpeaker {}
@@ -41,4 +43,48 @@ test "the spring and the party fit a phone that's 320 by 568" {
   expect tab.texts(css(".member b")).size == 8
   expect_to_fit(tab, 320)
   expect tab.bounding_box(css("main")).height == 568.0
+}
+
+// These are the narrowest screen, some phones, and each width just past where the styles change.
+fn expect_to_fit_any_screen(tab: BrowserTab) {
+  for height in [320, 454, 568] {
+    for width in [320, 360, 421, 461, 568, 761, 1101] {
+      tab.resize(width, height)
+      expect_to_fit(tab, width)
+    }
+  }
+}
+
+// Each of these creatures is "120 ms early", which is the longest that a timing can be.
+fn early_band(won: Int) -> Text {
+  Rattle.all[..won]
+    .map(rattle => rattle.rhythm(:school).onsets.map(onset => "{onset - 120}").join("."))
+    .join("_")
+}
+
+test "the last rattle fits any screen from 320 pixels wide, while waiting, playing and paused" {
+  set_time_limit(120s)
+  tab = open_on_phone(320, 568)
+  tab.store(:unsent, key_of(:school), json.quote(early_band(7)))
+  expect_to_fit_any_screen(tab)
+  tab.press("space")
+  wait_for_heading(tab, "Tap along with the spring in the last seat")
+  expect_to_fit_any_screen(tab)
+  tab.press("escape")
+  expect_to_fit_any_screen(tab)
+}
+
+test "a whole band fits any screen from 320 pixels wide, whether it's yours or a friend's" {
+  set_time_limit(120s)
+  tab = open_on_phone(320, 568)
+  tab.store(:unsent, key_of(:school), json.quote(early_band(8)))
+  party = each("The bus is yours", "Your friend's bus")
+  if party == "Your friend's bus" { tab.visit("/?band={early_band(8)}") }
+  tab.press("space")
+  wait_for_heading(tab, party)
+  tab.click("Give the katydid a solo")
+  expect tab.texts(css(".member small")) == List.filled(8, "120 ms early")
+  expect_to_fit_any_screen(tab)
+  tab.press("escape")
+  expect_to_fit_any_screen(tab)
 }
