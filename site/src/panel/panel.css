@@ -1,5 +1,6 @@
 .panel {
   display: grid;
+  grid-template-columns: minmax(0, 1fr);
   align-content: start;
   justify-items: center;
   gap: 0.25rem;
@@ -12,7 +13,7 @@ p { margin: 0.25rem 0 0; color: var(--sage); font-size: 1rem; text-wrap: balance
 .prompt { display: inline-block; color: var(--cream) }
 
 /* This keeps its height whatever is in it, so that the picture doesn't jump. */
-.middle { display: grid; place-items: center; align-content: center; gap: 0.5rem; width: 100%; min-height: 5.5rem }
+.middle { display: grid; grid-template-columns: minmax(0, 1fr); place-items: center; align-content: center; gap: 0.5rem; width: 100%; min-height: 5.5rem }
 
 .actions { display: flex; flex-wrap: wrap; align-items: center; justify-content: center; gap: 0.75rem }
 .actions:empty { display: none }
@@ -35,8 +36,10 @@ p { margin: 0.25rem 0 0; color: var(--sage); font-size: 1rem; text-wrap: balance
 @media (max-height: 520px) {
   .panel { gap: 0; padding-bottom: 0 }
   p { margin: 0; font-size: 0.85rem }
+}
 
-  /* This makes room for the line-up. */
+/* On a phone that's on its side, this makes room for the line-up. */
+@media (max-height: 520px) and (min-width: 461px) {
   .partying { display: flex; justify-content: center; min-height: 2.75rem }
   .partying .actions { flex: none }
 }
