@@ -57,13 +57,15 @@ pub fn Playhead.follow(
   // The song never gets past a sound that must be heard, unless that has been handed over.
   claim not @would_lose_a_sound(game, reading) and @cued_until <= old @cued_until
 
-  // While the sound has stopped, taps are free, and a whole count-in is still to come.
-  claim if not reading.is_running and game.tendril is some(tendril) {
+  // If it would have, or the sound has stopped, taps are free, and a whole count-in is still to
+  // come.
+  spec is_interrupted = not reading.is_running or (old self).would_lose_a_sound(old game, reading)
+  claim if is_interrupted and game.tendril is some(tendril) {
     result < @judged_from and result + game.bus().phrase_ms <= tendril.due
   }
 
   // Short of those, it keeps its beat. Either of them ends a slip, as a pause does.
-  claim if reading.is_running and not (old self).would_lose_a_sound(old game, reading) {
+  claim if not is_interrupted {
     identical(self, old self) and identical(game, old game)
   } else {
     game.has_only_ended_slip(old game)
