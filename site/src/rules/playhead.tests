@@ -67,6 +67,7 @@ test "however the page freezes, nobody is judged until a whole phrase has counte
   gaps = freezes.flat_map(((freeze, is_spaced)) => if is_spaced { [200, freeze] } else { [freeze] })
   var written = 0, frame = 0, sounded = List<Int>()
   while written - playhead.origin < playhead.judged_from {
+    expect game == paused
     written += gaps.get(frame) else 200
     frame += 1
     game.pass_time(playhead.follow(edit game, reading_at(written), 5000, 0))
@@ -74,7 +75,8 @@ test "however the page freezes, nobody is judged until a whole phrase has counte
     sounded.append(cues.filter(cue => cue.voice == lead).map(cue => cue.at))
   }
 
-  expect game == paused
+  // This player never taps, so a last freeze may outlast the note that's due, if that has sounded.
+  expect game == paused or sounded.has(playhead.origin + tendril.due)
   for note in tendril.rhythm.notes_between(tendril.due - bus.phrase_ms, tendril.due) {
     expect sounded.has(playhead.origin + note.at)
   }
