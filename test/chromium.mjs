@@ -5,6 +5,7 @@ import { mkdtemp, readFile, rm } from "node:fs/promises"
 import { createServer } from "node:http"
 import { tmpdir } from "node:os"
 import { join } from "node:path"
+import { setTimeout as sleep } from "node:timers/promises"
 
 export async function withPage(site, use) {
   const server = await serve(site)
@@ -30,7 +31,15 @@ export async function withPage(site, use) {
       return result.value
     }
 
-    return await use({ send, evaluate, url: `http://127.0.0.1:${server.address().port}/` })
+    const waitFor = async condition => {
+      const deadline = Date.now() + 60_000
+      while (!await evaluate(condition)) {
+        if (Date.now() > deadline) throw new Error(`gave up waiting for ${condition}`)
+        await sleep(50)
+      }
+    }
+
+    return await use({ send, evaluate, waitFor, url: `http://127.0.0.1:${server.address().port}/` })
   } finally {
     server.close()
     call("Browser.close")

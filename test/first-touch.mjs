@@ -21,15 +21,7 @@ function watchAudio() {
 // A browser sends no click after the longer of these.
 for (const heldMs of [50, 1500]) {
   test(`a first touch of ${heldMs} ms starts the sound and the count-in`, () =>
-    withPage(process.env.SITE, async ({ send, evaluate, url }) => {
-      async function waitFor(condition) {
-        const deadline = Date.now() + 60_000
-        while (!await evaluate(condition)) {
-          assert.ok(Date.now() < deadline, `gave up waiting for ${condition}`)
-          await sleep(50)
-        }
-      }
-
+    withPage(process.env.SITE, async ({ send, evaluate, waitFor, url }) => {
       const heading = `document.querySelector("h2")?.textContent`
       const phone = { width: 390, height: 800, deviceScaleFactor: 1, mobile: true }
       await send("Emulation.setDeviceMetricsOverride", phone)

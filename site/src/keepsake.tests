@@ -275,3 +275,17 @@ test "a band that there was no room to save isn't lost by looking at another bus
   for key in ["escape", "right", "left"] { tab.press(key) }
   expect tab.texts(css(".roster small")) == ["bass, 4 ms late"]
 }
+
+test "an earlier version's band stands in for a damaged save, which is set aside at the next win" {
+  set_time_limit(120s)
+  tab = open_game()
+  tab.store(:local, "kudzu-band", `"0.640.1280.1920_640.960.1920"`)
+  tab.store(:unsent, "kudzu-band", `"0.640"`)
+  tab.reload()
+  expect heading(tab) == "Welcome back" and progress(tab)[0] == "2 of 8"
+  tab.press("space")
+  wait_for_heading(tab, "Tap along with the drip on the bonnet")
+  _ = tap_along(tab, :rattle(:drip), [0; 16])
+  expect tab.stored(:unsent, "kudzu-band") == `"0.640.1280.1920_640.960.1920_320.960.1600.2240"`
+  expect tab.stored(:unsent, "kudzu-band.unread") == `"0.640"`
+}

@@ -2,7 +2,7 @@
 import test_tabs { BrowserTab, TabStorageArea, css }
 import ./listener {
   FakeSpeaker, full_band, full_church_band, full_tour_band, heading, listen_for, open_saved_game,
-  progress, shown_bus, times_of, wait_for_heading,
+  open_game, progress, shown_bus, times_of, wait_for_heading,
 }
 import ./rules/buses { Bus }
 import ./rules/cast { Creature }
@@ -102,4 +102,10 @@ test "a link for the wrong bus, or an unknown one, has lost its band and shows y
   expect shown_bus(tab) == :church
   tab.press("right")
   expect heading(tab) == "Welcome back" and shown_bus(tab) == :tour
+}
+
+test "a link still plays after a chat app has added to it" {
+  tab = open_game("/?from=chat&band={full_tour_band}&bus=tour#listen")
+  expect shown_bus(tab) == :tour and tab.count(css(".scene .dancer")) == 8
+  expect heading(tab) == "Someone has grown you a band" and all_saved(tab).is_empty()
 }

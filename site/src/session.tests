@@ -2,8 +2,9 @@
 import test_tabs { BrowserTab, css, wait }
 import ./listener {
   FakeSpeaker, heading, heard, interrupt, listen_for, listen_to, mirror, next_note, open_saved_game,
-  start_game, tap_along, times_of, turns, wait_for_heading, wait_until,
+  last_mix, notes_during, start_game, tap_along, times_of, turns, wait_for_heading, wait_until,
 }
+import ./rules/score { Effect }
 
 with test_tabs, Speaker = FakeSpeaker {}
 
@@ -120,4 +121,39 @@ test "on the tour bus a hit is still within 120 ms, and a near miss within 240" 
   note = taps[0] + 4200
   tap_at(tab, note + late)
   expect turns_at(tab, note + 400) == left
+}
+
+// The buckle's last note in this count-in is 160 ms before the one that's due.
+test "after a count-in that's sat out, an early tap may be taken for its last note" {
+  set_time_limit(120s)
+  (early, answer, left, held) = each((50, Effect.rustle, 17, 0), (30, :pluck, 18, 3))
+  tab = open_saved_game(6)
+  tab.press("space")
+
+  // The band warms up for three phrases, and the hits begin with the buckle's next note.
+  listen_to(:rattle(:buckle), 18)
+  _ = tap_along(tab, :rattle(:buckle), [0; 20])
+  tab.press("escape")
+  listen_for(1s)
+  tab.press("space")
+  listen_to(:rattle(:buckle), 6)
+  note = heard() + 160
+  expect notes_during(:effect(answer), () => tap_at(tab, note - early)).size == 1
+  expect turns_at(tab, note + 400) == left and tab.count(css(".berry.done")) == held
+  expect times_of(:effect(:slip)).is_empty()
+}
+
+test "a singer's solo outlasts a pause, but not a trip to another bus" {
+  set_time_limit(120s)
+  tab = open_saved_game(8)
+  tab.press("space")
+  wait_for_heading(tab, "The bus is yours")
+  tab.click("Give the katydid a solo")
+  for key in ["escape", "space"] { tab.press(key) }
+  listen_for(3s)
+  expect last_mix().creatures.map(level => level.volume) == [15, 100, 15, 15, 15, 15, 15, 15]
+  expect times_of(:effect(:horn)).size == 1
+  for key in ["right", "left", "space"] { tab.press(key) }
+  wait_for_heading(tab, "The bus is yours")
+  expect last_mix().creatures.map(level => level.volume) == List.filled(8, 75)
 }

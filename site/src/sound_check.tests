@@ -67,3 +67,25 @@ test "a sound check on one bus serves the others" {
   _ = tap_along(tab, mirror, [250; 12])
   expect tab.texts(css(".roster small")) == ["bass, dead on"]
 }
+
+test "a sound check measures taps that are early" {
+  tab = open_game()
+  tab.click("Sound check")
+  _ = tap_along(tab, :effect(:knock), [-150; 8])
+  expect tab.is_visible("Done. The game allows for your taps landing 150 ms early.")
+}
+
+test "a saved lag is allowed for only if a sound check could have measured it" {
+  (saved, allowance) = each(
+    ("-200", "The game allows for your taps landing 200 ms early."),
+    ("599", "The game allows for your taps landing 599 ms late."),
+    ("-201", "Your taps aren't being adjusted."),
+    ("600", "Your taps aren't being adjusted."),
+    ("junk", "Your taps aren't being adjusted."),
+  )
+  tab = open_game()
+  tab.store(:local, "kudzu-lag", saved)
+  tab.reload()
+  tab.click("Sound check")
+  expect tab.is_visible(allowance)
+}

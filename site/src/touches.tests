@@ -320,3 +320,37 @@ test "however a press ends, and wherever the focus was, Space then taps or carri
     expect effect_count() == taps + (if was_paused { 0 } else { 1 })
   }
 }
+
+test "on a button that Tab has reached, a letter is a tap, and Space presses it just once" {
+  set_time_limit(120s)
+  tab = start_game()
+  for _ in 0..5 {
+    if not tab.is_focused("Loud band") { tab.press("tab") }
+  }
+
+  expect tab.is_focused("Loud band") and heading(tab) == "Listen…"
+  listen_to(mirror, 1)
+  tab.press("j")
+  expect turns(tab) == 1 and tab.attribute("Loud band", "aria-checked") == "false"
+  tab.press("space")
+  expect effect_count() == 1 and tab.attribute("Loud band", "aria-checked") == "true"
+  _ = tap_along(tab, mirror, [0])
+  expect turns(tab) == 2 and tab.attribute("Loud band", "aria-checked") == "true"
+  expect times_of(:effect(:pluck)).size == 2 and effect_count() == 2
+}
+
+test "once Escape has closed a dialog, Space carries on, and doesn't open it again" {
+  set_time_limit(120s)
+  opener = each("Sound check", "Start over")
+  tab = open_saved_game(1)
+  tab.press("space")
+  wait_for_heading(tab, "Tap along with the creaking stop arm")
+  _ = tap_along(tab, :rattle(:stop_arm), [0; 4])
+  if each(true, false) { tab.click(opener) } else { tab.press_in(opener, "enter") }
+  expect tab.count(css("dialog")) == 1
+  tab.press("escape")
+  expect tab.count(css("dialog")) == 0 and heading(tab) == "Paused"
+  tab.press("space")
+  expect tab.count(css("dialog")) == 0 and heading(tab) == "Listen…" and turns(tab) == 4
+  expect tab.stored(:unsent, "kudzu-band") == `"-20.650.1300.1950"`
+}
