@@ -4,9 +4,9 @@ import widgets/dialog
 import widgets/toasts
 import ./bus_choice { BusChoice }
 import ./controls { Controls }
+import ./focus
 import ./keepsake
 import ./loud_band
-import ./panel/button { is_on_button }
 import ./panel/panel { Panel }
 import ./scene/scene { Scene }
 import ./session
@@ -39,8 +39,8 @@ view Page() {
     on.pointerdown={touches.land(event)}
     on.pointerup={touches.lift(event)}
     on.pointerleave={touches.forget(event)}
-    on.mousedown={touches.keep_focus(event)}
-    on.contextmenu={touches.take_focus()}
+    on.mousedown={focus.keep_on_field(event)}
+    on.contextmenu={focus.take_for_press()}
     on.mount={touches.guard_buttons(element)}
   >
     <header>
@@ -60,7 +60,7 @@ fn press_key(event: KeyEvent) {
   if event.key == "Escape" { return session.pause() }
   if event.key is "ArrowLeft" | "ArrowRight" { return bus_choice.press_arrow(event) }
   if event.key is "ArrowUp" | "ArrowDown" { return loud_band.press_arrow(event) }
-  if event.key == " " and is_on_button(event.handle) { return }
+  if event.key == " " and touches.is_on_button(event.handle) { return }
   if not takes_as_tap(event) { return }
   if session.mode == :playing { session.tap(event.time_stamp) } else { session.play() }
 }

@@ -1,5 +1,6 @@
 // Choosing a bus, by its button or with the arrow keys.
-import ./panel/button { Button, focus_field, is_dialog_open }
+import ./focus { is_dialog_open }
+import ./panel/button { Button }
 import ./rules/buses { Bus }
 import ./rules/cast { rattle_count }
 import ./session
@@ -23,6 +24,8 @@ pub fn press_arrow(event: KeyEvent) {
   event.prevent_default()
   step = if event.key == "ArrowRight" { 1 } else { -1 }
   neighbor = Bus.all.get(Int(session.bus) + step) else return
-  focus_field()
+
+  // If Tab had reached a choice, Space would choose that bus again.
+  focus.return_to_field()
   session.choose(neighbor)
 }

@@ -1,9 +1,10 @@
 // The buttons in the corner of the sky.
 import icons { Icon }
 import widgets/dialog
+import ./focus
 import ./keepsake
 import ./loud_band { LoudBandSwitch }
-import ./panel/button { Button, focus_field }
+import ./panel/button { Button }
 import ./session
 import ./sound_check { SoundCheck }
 
@@ -32,10 +33,10 @@ fn check_sound() {
   @is_checking_sound = session.wake_speaker()
 }
 
-// A dialog hands the focus back to its button, where Space would open it again.
+// If a key opened the dialog, closing it puts the focus on its button, and Space would open it again.
 fn end_sound_check() {
   @is_checking_sound = false
-  focus_field()
+  focus.return_to_field()
 }
 
 action ask_to_start_over() {
@@ -51,5 +52,6 @@ action ask_to_start_over() {
     session.start_over()
   }
 
-  focus_field()
+  // Clearing the bus brings Start creeping, which takes the focus, and a second Enter would press it.
+  focus.return_to_field()
 }

@@ -1,7 +1,8 @@
 // Turning the band up, by its switch or with the arrow keys.
 import icons { Icon }
+import ./focus { is_dialog_open }
 import ./keepsake
-import ./panel/button { Button, is_dialog_open }
+import ./panel/button { Button }
 import ./rules/game { Game }
 import ./session
 import ./sound/speaker { Speaker }

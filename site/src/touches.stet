@@ -3,7 +3,7 @@
 // touch may turn out to be a swipe. If it lands on a button it does neither, and if it doesn't, it
 // presses none.
 import browser
-import ./panel/button { focus_field, is_dialog_open, is_in_button, is_on_button }
+import ./focus { is_dialog_open }
 import ./rules/game { Game }
 import ./session
 import ./sound/speaker { Speaker }
@@ -16,7 +16,7 @@ var starters = Set<Int>()
 var did_field_pointer_just_lift = false
 
 pub fn land(event: PointerEvent) {
-  take_focus()
+  focus.take_for_press()
   if event.button != 0 or is_on_button(event.handle) { return }
   @field_pointers.add(event.id)
   if session.mode == :playing {
@@ -39,17 +39,6 @@ pub fn lift(event: PointerEvent) {
 pub fn forget(event: PointerEvent) {
   _ = @field_pointers.swap_remove(event.id)
   _ = @starters.swap_remove(event.id)
-}
-
-// Only a key leaves the focus on a button, or the next Space would press it and not be a tap. A
-// long touch puts it there just before it asks for a menu, so this is called again then.
-pub fn take_focus() {
-  if not is_dialog_open() { focus_field() }
-}
-
-// A browser would give the focus to a button that's pressed, even if no click follows.
-pub fn keep_focus(event: PointerEvent) {
-  if not is_dialog_open() { event.prevent_default() }
 }
 
 // A thumb that has rested on the page since before the game began mustn't end a later pause.
@@ -76,3 +65,10 @@ pub fn guard_buttons(field: HTMLElement) {
 fn can_start(event: PointerEvent) -> Bool {
   not is_on_button(event.handle) and not is_dialog_open()
 }
+
+// The whole page is the instrument, apart from its buttons. Those include a toast's and a dialog's.
+fn is_in_button(target: EventTarget?) -> Bool {
+  target?.as<Element>()?.closest("button") is not none
+}
+
+pub fn is_on_button(event: EventHandle) -> Bool { is_in_button(browser.event_of(event)?.target) }

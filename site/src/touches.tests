@@ -354,3 +354,11 @@ test "once Escape has closed a dialog, Space carries on, and doesn't open it aga
   expect tab.count(css("dialog")) == 0 and heading(tab) == "Listen…" and turns(tab) == 4
   expect tab.stored(:unsent, "kudzu-band") == `"-20.650.1300.1950"`
 }
+
+test "a second Enter after clearing the bus doesn't start the game" {
+  tab = open_saved_game(1)
+  tab.press("space")
+  for button in ["Start over", "Clear the bus"] { tab.press_in(button, "enter") }
+  tab.press("enter")
+  expect tab.is_visible("Start creeping") and tab.is_focused(css("main"))
+}

@@ -1,11 +1,11 @@
-import browser
+import ../focus
 
-// A button hands the focus back after a press, or the next Space would press it again.
+// A button that a key has pressed hands the focus back, or the next Space would press it again.
 pub view Button(children: view(), on.press, ...button) {
   <button
     type="button"
     on.click={
-      focus_field()
+      focus.return_to_field()
       on.press()
     }
     ...
@@ -13,14 +13,3 @@ pub view Button(children: view(), on.press, ...button) {
     children()
   </button>
 }
-
-pub fn focus_field() { Window.focus("field") }
-
-pub fn is_dialog_open() -> Bool { not Window.find("dialog[open]", "").is_empty() }
-
-// The whole page is the instrument, apart from its buttons. Those include a toast's and a dialog's.
-pub fn is_in_button(target: EventTarget?) -> Bool {
-  target?.as<Element>()?.closest("button") is not none
-}
-
-pub fn is_on_button(event: EventHandle) -> Bool { is_in_button(browser.event_of(event)?.target) }
