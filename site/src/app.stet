@@ -6,14 +6,12 @@ import ./bus_choice { BusChoice }
 import ./controls { Controls }
 import ./focus
 import ./keepsake
-import ./loud_band
 import ./panel/panel { Panel }
+import ./presses
 import ./scene/scene { Scene }
 import ./session
 import ./sound/browser_speaker { BrowserSpeaker }
 import ./sound/speaker { Speaker }
-import ./tap_keys { takes_as_tap }
-import ./touches
 
 with Speaker = BrowserSpeaker {}
 
@@ -30,18 +28,19 @@ claim never uses Storage.set except [
   keepsake.save_loud_band,
 ]
 
+// The handlers have to be on Page's outermost element, which hears keys when nothing has the focus.
 view Page() {
   <main
     id="field"
     class="dark"
     tabindex="-1"
-    on.keydown={press_key(event)}
-    on.pointerdown={touches.land(event)}
-    on.pointerup={touches.lift(event)}
-    on.pointerleave={touches.forget(event)}
+    on.keydown={presses.press_key(event)}
+    on.pointerdown={presses.land(event)}
+    on.pointerup={presses.lift(event)}
+    on.pointerleave={presses.leave(event)}
     on.mousedown={focus.keep_on_field(event)}
     on.contextmenu={focus.take_for_press()}
-    on.mount={touches.guard_buttons(element)}
+    on.mount={presses.guard_buttons(element)}
   >
     <header>
       <h1>"Kudzu " <span>"Takes the Bus"</span></h1>
@@ -53,14 +52,4 @@ view Page() {
     <dialog.ConfirmDialog/>
     <toasts.ToastList/>
   </main>
-}
-
-// The tap key also starts the game, so nobody has to open their eyes to find a button.
-fn press_key(event: KeyEvent) {
-  if event.key == "Escape" { return session.pause() }
-  if event.key is "ArrowLeft" | "ArrowRight" { return bus_choice.press_arrow(event) }
-  if event.key is "ArrowUp" | "ArrowDown" { return loud_band.press_arrow(event) }
-  if event.key == " " and touches.is_on_button(event.handle) { return }
-  if not takes_as_tap(event) { return }
-  if session.mode == :playing { session.tap(event.time_stamp) } else { session.play() }
 }

@@ -53,20 +53,6 @@ test "each tap is answered by a sound that says how it went" {
   expect counts == [1, 1, 15, 1, 1]
 }
 
-test "a letter or a click is a tap, but a held key, a shortcut or a button isn't" {
-  tab = start_game()
-  listen_to(mirror, 1)
-  tab.key_down("j")
-  tab.key_repeat("j")
-  tab.key_up("j")
-  tab.press("ctrl+j")
-  listen_to(mirror, 1)
-  tab.click(css("h1"))
-  tab.right_click(css("h1"))
-  tab.click("Pause")
-  expect times_of(:effect(:pluck)).size == 2 and times_of(:effect(:slip)).is_empty()
-}
-
 test "a pause stops the sound, keeps the tendril, and ends with a count-in" {
   set_time_limit(120s)
   tab = start_game()

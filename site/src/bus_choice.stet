@@ -1,5 +1,5 @@
 // Choosing a bus, by its button or with the arrow keys.
-import ./focus { is_dialog_open }
+import ./focus
 import ./panel/button { Button }
 import ./rules/buses { Bus }
 import ./rules/cast { rattle_count }
@@ -15,14 +15,8 @@ pub view BusChoice() {
   </div>
 }
 
-// With Alt or the like, an arrow is the browser's Back or Forward.
-pub fn press_arrow(event: KeyEvent) {
-  if event.ctrl or event.alt or event.meta or not session.offers_buses or is_dialog_open() {
-    return
-  }
-
-  event.prevent_default()
-  step = if event.key == "ArrowRight" { 1 } else { -1 }
+// Chooses the next bus or the previous one, if there is one.
+pub fn move_by(step: Int) {
   neighbor = Bus.all.get(Int(session.bus) + step) else return
 
   // If Tab had reached a choice, Space would choose that bus again.

@@ -33,7 +33,7 @@ fn check_sound() {
   @is_checking_sound = session.wake_speaker()
 }
 
-// If a key opened the dialog, closing it puts the focus on its button, and Space would open it again.
+// A dialog that a key opened hands the focus back to its button, where Space would open it again.
 fn end_sound_check() {
   @is_checking_sound = false
   focus.return_to_field()
@@ -52,6 +52,6 @@ action ask_to_start_over() {
     session.start_over()
   }
 
-  // Clearing the bus brings Start creeping, which takes the focus, and a second Enter would press it.
+  // Start creeping takes the focus as it appears, and a second Enter would press it.
   focus.return_to_field()
 }

@@ -1,10 +1,10 @@
 // A dialog that measures how late the player's sound is.
 import widgets/dialog
 import ./keepsake
+import ./presses { takes_as_tap }
 import ./rules/lag { Lag, knock_ms, lag_of, settled_lag, taps_needed }
 import ./rules/score { Cue }
 import ./sound/speaker { Speaker }
-import ./tap_keys { takes_as_tap }
 
 pub view SoundCheck(on.close) {
   var lags: List<Lag> = []

@@ -21,6 +21,20 @@ fn touch_sky(tab: BrowserTab) {
   tab.finger_up()
 }
 
+test "a letter or a click is a tap, but a held key, a shortcut or a button isn't" {
+  tab = start_game()
+  listen_to(mirror, 1)
+  tab.key_down("j")
+  tab.key_repeat("j")
+  tab.key_up("j")
+  tab.press("ctrl+j")
+  listen_to(mirror, 1)
+  tab.click(css("h1"))
+  tab.right_click(css("h1"))
+  tab.click("Pause")
+  expect times_of(:effect(:pluck)).size == 2 and times_of(:effect(:slip)).is_empty()
+}
+
 test "one touch or left click on the bus starts the count-in, and makes no sound of its own" {
   set_time_limit(120s)
   tab = open_game()
@@ -277,10 +291,10 @@ test "Space is a hit after the mouse has slid off Start over" {
   expect turns(tab) == 1 and tab.count(css("dialog")) == 0
 }
 
-type Press = click | right_click | slide_off | touch | long_touch | canceled_touch | swipe
+type Gesture = click | right_click | slide_off | touch | long_touch | canceled_touch | swipe
 
-fn make_press(tab: BrowserTab, press: Press, target: Str) {
-  match press {
+fn make_press(tab: BrowserTab, gesture: Gesture, target: Str) {
+  match gesture {
     :click => tab.click(target)
     :right_click => tab.right_click(target)
     :slide_off => tab.drag(target, css(".roster"))
@@ -310,10 +324,10 @@ test "however a press ends, and wherever the focus was, Space then taps or carri
   (target, is_paused) = (each("Loud band", css("h1")), each(true, false))
   tab = open_on_phone(1000, 700)
   tab.press("space")
-  for press in Press.all {
+  for gesture in Gesture.all {
     if is_paused { tab.press("escape") }
     tab.focus("Sound check")
-    make_press(tab, press, target)
+    make_press(tab, gesture, target)
     (taps, was_paused) = (effect_count(), heading(tab) == "Paused")
     tab.press("space")
     expect heading(tab) != "Paused" and tab.is_focused(css("main"))
