@@ -35,7 +35,7 @@ var last_mix: Mix? = none
 pub live bus = @game.bus()
 pub live stage = @game.stage(@now)
 pub live levels = mix_at(@game, @now, is_counting_in: @is_counting_in)
-pub live is_counting_in = @now < @position.judged_from
+pub live is_counting_in = @position.count_in.lasts_past(@now)
 
 pub live offers_buses = keepsake.linked_band is none
   and (@mode is :waiting | :paused or (@mode == :playing and @stage == :party))

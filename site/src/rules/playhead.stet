@@ -1,11 +1,11 @@
 // Three clocks meet here. A tap is stamped by the page's, a sound is started by the speaker's, and
 // the game is played on the song's, which stops for a pause. All three count milliseconds.
 import ./cast { Creature, Rattle }
+import ./count_in { CountIn, count_in_start }
 import ./game { Game, Outcome }
 import ./lag { Lag }
 import ./mix { Mix, mix_at }
 import ./score { Cue, Voice, belongs, creature_cues, cues_between }
-import ./tendril { window_ms }
 
 // Sounds are handed over this far ahead, so that a slow frame can't make one late.
 const lookahead_ms = 400
@@ -34,10 +34,8 @@ pub type Playhead {
   // The speaker's time when the song's is zero.
   pub readonly origin: Int = 0,
   pub readonly cued_until: Int = 0,
-  // Until this time the player is being counted in, and their taps are free.
-  pub readonly judged_from: Int = 0,
-  // The count-in's last note, until it's been tapped.
-  last_free_note: Int? = none,
+  // The latest one, which may be long over.
+  pub readonly count_in: CountIn = CountIn(),
 }
 
 pub fn Playhead.new() -> Playhead { Playhead {} }
@@ -61,7 +59,7 @@ pub fn Playhead.follow(
   // come.
   spec is_interrupted = not reading.is_running or (old self).would_lose_a_sound(old game, reading)
   claim if is_interrupted and game.tendril is some(tendril) {
-    result < @judged_from and result + game.bus().phrase_ms <= tendril.due
+    result < @count_in.judged_from and result + game.bus().phrase_ms <= tendril.due
   }
 
   // Short of those, it keeps its beat. Either of them ends a slip, as a pause does.
@@ -71,19 +69,20 @@ pub fn Playhead.follow(
     game.has_only_ended_slip(old game)
   }
 
-  next_needed = match game.tendril {
-    some(tendril) => {
-      (rhythm, due) = (tendril.rhythm, tendril.due)
-      in_count_in = rhythm.next_note(max(due - game.bus().phrase_ms, @cued_until))
-      if in_count_in < @judged_from { in_count_in } else { rhythm.next_note(max(due, @cued_until)) }
-    }
-    none => game.solo_ends
-  }
-
+  // The page has stalled if the speaker got to a needed sound before that was handed over.
+  next_needed = @next_needed_sound(game)
   prove game.tendril is not none or belongs(game, :effect(:horn), next_needed)
   has_stalled = @cued_until <= next_needed < reading.written - @origin
   if has_stalled or not reading.is_running { @resume(edit game, reading) }
   @song_time(reading, page_time, lag)
+}
+
+// When the next sound comes that a freeze mustn't lose. That's a note of the count-in, or after
+// those a note that will be judged. A complete band has only its horn, which may have gone by.
+fn Playhead.next_needed_sound(self, game: Game) -> Int {
+  tendril = game.tendril else return game.solo_ends
+  @count_in.next_note(tendril, @cued_until)
+    else tendril.rhythm.next_note(max(tendril.due, @cued_until))
 }
 
 // Whether it's too late to hand over the horn, a note that the player will be judged against, or a
@@ -93,7 +92,8 @@ spec fn Playhead.would_lose_a_sound(self, game: Game, reading: Reading) -> Bool 
     belongs(game, :effect(:horn), time)
       or (game.tendril is some(tendril)
         and tendril.rhythm.sounds_at(time)
-        and (time >= tendril.due or tendril.due - game.bus().phrase_ms <= time < @judged_from))
+        and (time >= tendril.due
+          or tendril.due - game.bus().phrase_ms <= time < @count_in.judged_from))
   }
 }
 
@@ -107,12 +107,12 @@ pub fn Playhead.resume(edit self, edit game: Game, reading: Reading) {
   // note that's due can be hit.
   claim if game.tendril is some(tendril) {
     @cued_until == min(old @cued_until, tendril.due - game.bus().phrase_ms)
-      and @judged_from == tendril.due - 120
+      and @count_in.judged_from == tendril.due - 120
   }
 
   // Once the band is complete it never goes back, so the horn can't be played again.
   claim if game.tendril is none {
-    @cued_until == old @cued_until and @judged_from == old @judged_from
+    @cued_until == old @cued_until and @count_in == old @count_in
   }
 
   claim @cued_until + @origin == reading.written + 400
@@ -122,9 +122,8 @@ pub fn Playhead.resume(edit self, edit game: Game, reading: Reading) {
 
   game.end_slip()
   if game.tendril is some(tendril) {
-    @cued_until = min(@cued_until, tendril.due - game.bus().phrase_ms)
-    @judged_from = tendril.due - window_ms
-    @last_free_note = tendril.rhythm.previous_note(tendril.due)
+    @cued_until = min(@cued_until, count_in_start(tendril))
+    @count_in = CountIn.leading_to(tendril)
   }
 
   // Whatever was handed over before a brief pause gets to finish first.
@@ -133,14 +132,7 @@ pub fn Playhead.resume(edit self, edit game: Game, reading: Reading) {
 
 // Passes a tap on to the game, unless it's part of a count-in.
 pub fn Playhead.judge(edit self, edit game: Game, at: Int) -> Outcome {
-  // As in the game, a tap that's near two notes is for the earlier one, if that's still to be
-  // played.
-  if @last_free_note is some(note) and (at - note).abs() <= window_ms {
-    @last_free_note = none
-    return :unjudged
-  }
-
-  if at < @judged_from { :unjudged } else { game.tap(at) }
+  if @count_in.takes_tap(at) { :unjudged } else { game.tap(at) }
 }
 
 // Where to put the faders now.
@@ -153,21 +145,16 @@ pub fn Playhead.coming_mix(
 ) -> Mix {
   // A count-in doesn't give away a note that's to be played from memory.
   spec now = reading.written - @origin
-  claim if now >= @judged_from and game.stage(now) is :holding(lead) {
+  claim if now >= @count_in.judged_from and game.stage(now) is :holding(lead) {
     result.rattles[Int(lead)].volume == 0
   }
 
   written = reading.written - @origin
-  last_step = @judged_from + window_ms - game.bus().step_ms
-
-  // A tight rattle's fader has the count-in's last step to close in. If there's a note on that
-  // step, it waits as long as it can, or the band would be louder than what's left of the note.
-  ends_on_a_note = game.tendril is some(tendril) and tendril.rhythm.since_note(last_step) == 0
   mix_at(
     game,
     written + fader_lead_ms,
     spotlight: spotlight,
-    is_counting_in: if ends_on_a_note { written < @judged_from } else { written <= last_step },
+    is_counting_in: @count_in.keeps_rattle_up(written),
     is_band_loud: is_band_loud,
   )
 }
@@ -176,7 +163,7 @@ pub fn Playhead.coming_mix(
 pub fn Playhead.next_cues(edit self, game: Game, reading: Reading) -> List<Cue> {
   spec from = max(old @cued_until + old @origin, reading.written)
   spec to = max(from, reading.written + 400)
-  claim @cued_until + @origin == to and @origin == old @origin and @judged_from == old @judged_from
+  claim @cued_until + @origin == to and @origin == old @origin and @count_in == old @count_in
 
   // Every voice is moved by the same origin, so the loops stay together across a pause.
   claim every cue in result {
@@ -229,7 +216,7 @@ fn Playhead.advance(edit self, reading: Reading) -> (Int, Int) {
   // Nothing is played twice. If the page has stalled, what it missed is dropped and not played
   // late.
   claim from == max(old @cued_until, reading.written - @origin)
-  claim to == max(from, reading.written - @origin + 400) and @judged_from == old @judged_from
+  claim to == max(from, reading.written - @origin + 400) and @count_in == old @count_in
 
   written = reading.written - @origin
   start = max(@cued_until, written)
@@ -253,8 +240,8 @@ pub proof fn a_tap_lands_on_what_was_heard(
   claim playhead.song_time(reading, tapped, lag) == note
 }
 
-// However long a pause was, the song comes back a whole phrase before a note can be missed.
-pub proof fn a_pause_costs_nothing(
+// However long a pause was, the song comes back at least a phrase before the note that's due.
+pub proof fn a_pause_goes_back_a_phrase(
   paused: Playhead,
   game: Game,
   reading: Reading,
@@ -289,7 +276,8 @@ pub proof fn the_count_in_can_be_heard(
   }
 }
 
-spec fn resumed(paused: Playhead, game: Game, reading: Reading) -> Playhead {
+// Only claims call this. As a spec function, it couldn't rely on what `CountIn` claims.
+fn resumed(paused: Playhead, game: Game, reading: Reading) -> Playhead {
   var playhead = paused, carried_on = game
   playhead.resume(edit carried_on, reading)
   playhead

@@ -28,7 +28,7 @@ test "however often it's paused, the song resumes a phrase before the note that'
   for written in [50_000, 70_000] {
     playhead.resume(edit game, reading_at(written))
     expect playhead.advance(reading_at(written + 150)) == (1280, 1430)
-    expect playhead.judged_from == 3720
+    expect playhead.count_in.judged_from == 3720
   }
 }
 
@@ -66,7 +66,7 @@ test "however the page freezes, nobody is judged until a whole phrase has counte
   // Each freeze may have an ordinary frame before it, and after the last they're all ordinary.
   gaps = freezes.flat_map(((freeze, is_spaced)) => if is_spaced { [200, freeze] } else { [freeze] })
   var written = 0, frame = 0, sounded = List<Int>()
-  while written - playhead.origin < playhead.judged_from {
+  while written - playhead.origin < playhead.count_in.judged_from {
     expect game == paused
     written += gaps.get(frame) else 200
     frame += 1
