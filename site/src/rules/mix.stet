@@ -8,6 +8,10 @@ const outside_count = 3
 // A tendril that's all but tight has taken this much off its rattle's volume.
 const most_damping = 58
 
+// With Loud band off, the band sinks from the first of these to the second as a tendril tightens.
+const slack_band_volume = 28
+const tight_band_volume = 15
+
 const loud_band_volume = 60
 
 // Up to this many hits can muffle a rattle between a creature's note and one of its own nearby.
@@ -71,8 +75,7 @@ fn creature_level(
     :solo(rattle) => if rattle.creature == creature { 100 } else { 45 }
     :holding(_) if is_band_loud and not is_counting_in => loud_band_volume
     :winding(lead) | :holding(lead) => {
-      // Muffling takes more off the lead than its volume shows, so the band has to fade with it.
-      quiet = 15 + 13 * (100 - game.grip(lead)) / 100
+      quiet = quiet_band_volume(game.grip(lead))
       if is_band_loud { room_behind(game, lead).clamp(quiet, loud_band_volume) } else { quiet }
     }
     :horn => 15
@@ -83,11 +86,20 @@ fn creature_level(
   Level { volume, muffling: 0 }
 }
 
+// Muffling takes more off the lead than its volume shows, so the band has to fade with it.
+fn quiet_band_volume(grip: Int) -> Int {
+  tight_band_volume + (slack_band_volume - tight_band_volume) * (100 - grip) / 100
+}
+
 // The highest volume that leaves the lead the loudest part. It's five sixths of how loud the lead
 // will soon sound, since at the same volume the bullfrog's low notes are louder than a rattle.
 fn room_behind(game: Game, lead: Rattle) -> Int {
   grip = game.grip(lead, more_hits: hits_ahead)
-  damped_volume(lead, grip) * (10_000 - lead.dulling * grip) * 5 / 60_000
+
+  // Muffling takes off a percentage of a percentage. Dividing by that last rounds only once.
+  whole = 100 * 100
+  sounds_like = damped_volume(lead, grip) * (whole - lead.dulling * grip)
+  sounds_like * 5 / 6 / whole
 }
 
 // Someone with their eyes shut can always tell which part to follow, and when they're on their own.

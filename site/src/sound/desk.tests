@@ -69,6 +69,13 @@ fn expect_band_under(note: F64, mix: Mix, calls: [F64]) {
   for index, call in calls { expect F64(mix.creatures[index].volume) * call < note }
 }
 
+test "at the same volume only the bullfrog's low notes are louder than a rattle, by under a fifth" {
+  set_time_limit(120s)
+  calls = loudest_calls(each(Bus.school, :church, :tour))
+  rattle = loudest(wave_of(:rattle(:mirror)))
+  expect rattle < calls[0] < 1.2 * rattle and calls[1..].all(call => call < rattle)
+}
+
 test "however a tendril is wound, no creature within 320 ms of its rattle's note is as loud" {
   set_time_limit(120s)
   bus = each(Bus.school, :church, :tour)

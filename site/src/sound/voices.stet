@@ -59,8 +59,8 @@ fn boing() -> Wave {
   coil.shaped(time => decay(time, 0.06)).plus(hiss(2000.0, 0.005), 0.6)
 }
 
-// The ear is keenest in a cricket's range, so the high voices are set lower. None is louder than a
-// rattle, or it would drown out the lead.
+// The ear is keenest in a cricket's range, so the high voices are set lower. At its own pitch, none
+// is louder than a rattle. The bullfrog's low notes are, and the mix leaves room for them.
 fn call(creature: Creature) -> Wave {
   match creature {
     // At 0.2, its lowest note would tie with a tight buckle in a count-in.

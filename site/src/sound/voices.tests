@@ -17,6 +17,6 @@ test "the rattles are equally loud, and have faded by the next step of the quick
   expect tail.loudness() < 0.06
 }
 
-test "no creature is louder than a rattle at the same volume" {
+test "at its own pitch, no creature is louder than a rattle at the same volume" {
   expect wave_of(:creature(Creature.all[each(0..8)])).loudness() < 0.201
 }
