@@ -10,6 +10,7 @@ import ./panel/panel { Panel }
 import ./presses
 import ./scene/scene { Scene }
 import ./session
+import ./settings
 import ./sound/browser_speaker { BrowserSpeaker }
 import ./sound/speaker { Speaker }
 
@@ -20,13 +21,7 @@ claim before session.start_over() { dialog.confirm returned true }
 claim before keepsake.erase_band() { dialog.confirm returned true }
 
 // Nothing goes around the rules for saving.
-claim never uses Storage.set except [
-  keepsake.save,
-  keepsake.erase_band,
-  keepsake.save_bus,
-  keepsake.save_lag,
-  keepsake.save_loud_band,
-]
+claim never uses Storage.set except [keepsake.save, keepsake.erase_band, settings.save]
 
 // The handlers have to be on Page's outermost element, which hears keys when nothing has the focus.
 view Page() {

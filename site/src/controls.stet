@@ -2,7 +2,7 @@
 import icons { Icon }
 import widgets/dialog
 import ./focus
-import ./keepsake
+import ./links
 import ./loud_band { LoudBandSwitch }
 import ./panel/button { Button }
 import ./session
@@ -12,7 +12,7 @@ var is_checking_sound = false
 
 pub view Controls() {
   <div class="controls">
-    if not session.game.band.songs.is_empty() and keepsake.linked_band is none {
+    if not session.game.band.songs.is_empty() and links.linked_band is none {
       <Button on.press={ask_to_start_over()}>
         <Icon name={icons.rotate_ccw}/><span>"Start over"</span>
       </Button>

@@ -1,14 +1,9 @@
-// What outlasts the page: the player's bands, last bus and settings in the browser's storage, and a
-// friend's band in a link.
-import browser
+// The player's own band on each bus, which is kept in the browser's storage.
 import json
-import router
 import storage
 import ./rules/band_code
 import ./rules/buses { Bus }
 import ./rules/game { Band }
-import ./rules/lag { Lag }
-import ./rules/links { Link, link_of }
 import ./rules/saving
 
 // Each band has a key of its own, so that no save, however it's timed, can touch another bus's.
@@ -31,20 +26,6 @@ live church_band =
   storage.slot<Text>(church_key, "", from_text: readable_code(:church, _), area: :unsent)
 
 live tour_band = storage.slot<Text>(tour_key, "", from_text: readable_code(:tour, _), area: :unsent)
-
-live saved_bus = storage.slot<Text>("kudzu-bus", "")
-live saved_lag = storage.slot<Int>("kudzu-lag", 0)
-live saved_loud_band = storage.slot<Bool>("kudzu-loud-band", false)
-
-pub live last_bus: Bus = Bus.from_name(@saved_bus.value) else :school
-pub live lag_ms: Lag = Lag.of(@saved_lag.value) else 0
-pub live is_band_loud = @saved_loud_band.value
-
-pub live linked_band =
-  Link { bus_name: router.query("bus"), code: router.query("band") else "" }.band()
-
-pub live has_link = router.query("bus") is not none or router.query("band") is not none
-pub live has_broken_link = @has_link and @linked_band is none
 
 pub fn own_band(bus: Bus) -> Band {
   code = match bus {
@@ -110,28 +91,6 @@ spec fn spares_other_buses(bus: Bus, key: Str) -> Bool {
     and (key != tour_key or bus == :tour)
 }
 
-pub fn save_bus(chosen: Bus) {
-  claim before Storage.set(_, key, _) {
-    key != school_key and key != church_key and key != tour_key
-  }
-
-  @saved_bus.set(chosen.name)
+pub spec fn is_band_key(key: Str) -> Bool {
+  key == school_key or key == church_key or key == tour_key
 }
-
-pub fn save_lag(measured: Lag) { @saved_lag.set(measured) }
-
-pub fn save_loud_band(is_on: Bool) {
-  claim before Storage.set(_, key, _) {
-    key != school_key and key != church_key and key != tour_key
-  }
-
-  @saved_loud_band.set(is_on)
-}
-
-pub fn link_to(band: Band) -> Text {
-  link = link_of(band)
-  bus_part = link.bus_name.map(name => "bus={name}&") else ""
-  "{window.location.origin}{window.location.pathname}?{bus_part}band={link.code}"
-}
-
-pub fn forget_link() { router.replace("?") }

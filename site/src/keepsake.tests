@@ -74,25 +74,6 @@ test "starting over asks first, and then the first rattle can be won again" {
   expect heading(tab) == "Swallowed!"
 }
 
-test "a friend's link plays their band, and leaves your own alone" {
-  tab = open_saved_game(2)
-  tab.visit("/?band={full_band}")
-  expect heading(tab) == "Someone has grown you a band" and not tab.is_visible("Start over")
-  tab.click("Strike up the band")
-  listen_for(3s)
-  peeps = times_of(:creature(:spring_peeper))
-  expect peeps[..4].map(at => at - peeps[0]) == [0, 350, 470, 760]
-  tab.click("Grow your own")
-  expect tab.is_visible("You've swallowed 2 of the bus's 8 rattles.")
-  tab.reload()
-  expect heading(tab) == "Welcome back" and tab.is_visible("Start over")
-}
-
-test "a link that's been cut short says so" {
-  tab = open_game(address: "/?band={full_band.first_bytes(each(17, 40))}")
-  expect heading(tab) == "That link has lost its band, but here's your own bus."
-}
-
 test "a game in an old tab doesn't overwrite a larger band" {
   tab = start_game()
   tab.store(:unsent, "kudzu-band", "\"{full_band}\"", is_heard: false)

@@ -1,4 +1,3 @@
-// Links to a band on each bus.
 import test_tabs { BrowserTab, TabStorageArea, css }
 import ./listener {
   FakeSpeaker, full_band, full_church_band, full_tour_band, heading, listen_for, open_saved_game,
@@ -36,6 +35,20 @@ test "a copied link plays its band on its own bus" {
   tab.press(if bus == :tour { "left" } else { "right" })
   tab.visit("/?{query}")
   expect shown_bus(tab) == bus and tab.texts(css(".roster small")) == line_up
+}
+
+test "a friend's link plays their band, and leaves your own alone" {
+  tab = open_saved_game(2)
+  tab.visit("/?band={full_band}")
+  expect heading(tab) == "Someone has grown you a band" and not tab.is_visible("Start over")
+  tab.click("Strike up the band")
+  listen_for(3s)
+  peeps = times_of(:creature(:spring_peeper))
+  expect peeps[..4].map(at => at - peeps[0]) == [0, 350, 470, 760]
+  tab.click("Grow your own")
+  expect tab.is_visible("You've swallowed 2 of the bus's 8 rattles.")
+  tab.reload()
+  expect heading(tab) == "Welcome back" and tab.is_visible("Start over")
 }
 
 test "a friend's tour bus plays in seven, offers no other, and changes nothing that's saved" {
@@ -84,6 +97,11 @@ test "a link from before there were three buses plays on the school bus, note fo
   })
 
   expect songs.join("_") == full_band
+}
+
+test "a link that's been cut short says so" {
+  tab = open_game(address: "/?band={full_band.first_bytes(each(17, 40))}")
+  expect heading(tab) == "That link has lost its band, but here's your own bus."
 }
 
 test "a link for the wrong bus, or an unknown one, has lost its band and shows your last bus" {

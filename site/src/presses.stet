@@ -3,10 +3,10 @@
 import browser
 import ./bus_choice
 import ./focus { is_dialog_open }
-import ./keepsake
 import ./loud_band
 import ./rules/game { Game }
 import ./session
+import ./settings
 import ./sound/speaker { Speaker }
 
 // The tap key also starts the game, so nobody has to open their eyes to find a button.
@@ -36,7 +36,7 @@ fn press_up_or_down(event: KeyEvent) {
   claim session.play never called and session.pause never called
 
   if loud_band.is_offered and takes_as_arrow(event) {
-    keepsake.save_loud_band(event.key == "ArrowUp")
+    settings.save(:loud_band(event.key == "ArrowUp"))
   }
 }
 

@@ -1,5 +1,6 @@
 // The game as it's being played. This joins the rules to the speaker and to the passing frames.
 import ./keepsake
+import ./links
 import ./rules/buses { Bus }
 import ./rules/cast { Rattle }
 import ./rules/game { Band, Game, Outcome, includes }
@@ -7,6 +8,7 @@ import ./rules/mix { Mix, mix_at }
 import ./rules/playhead { Playhead, Reading }
 import ./rules/score { Cue, answer_to }
 import ./rules/takes { onset_of }
+import ./settings
 import ./sound/speaker { Speaker }
 
 // A key press can reach the page after a later frame has, so frames wait this long to count a miss.
@@ -18,7 +20,7 @@ pub type Mode = waiting | playing | paused | no_sound
 pub data Tap { at: Int, onset: Int, is_hit: Bool }
 
 pub var mode = Mode.waiting
-pub var game = Game(keepsake.linked_band else keepsake.own_band(keepsake.last_bus), 0)
+pub var game = Game(links.linked_band else keepsake.own_band(settings.last_bus), 0)
 
 // The time in the song that the player is hearing.
 pub var now = 0
@@ -37,7 +39,7 @@ pub live stage = @game.stage(@now)
 pub live levels = mix_at(@game, @now, is_counting_in: @is_counting_in)
 pub live is_counting_in = @position.count_in.lasts_past(@now)
 
-pub live offers_buses = keepsake.linked_band is none
+pub live offers_buses = links.linked_band is none
   and (@mode is :waiting | :paused or (@mode == :playing and @stage == :party))
 
 // Returns false if there's no sound to be had.
@@ -79,8 +81,8 @@ pub fn choose(chosen: Bus) {
 pub fn go_home() { board(@bus) }
 
 fn board(chosen: Bus) {
-  if keepsake.has_link { keepsake.forget_link() }
-  keepsake.save_bus(chosen)
+  if links.has_link { links.forget_link() }
+  settings.save(:bus(chosen))
   keepsake.read_again()
   begin_with(keepsake.own_band(chosen))
 }
@@ -137,7 +139,7 @@ fn remember(at: Int, outcome: Outcome) {
 }
 
 fn follow_song(reading: Reading, page_time: F64) -> Int {
-  @position.follow(edit @game, reading, page_time.round().to_int_clamped(), keepsake.lag_ms)
+  @position.follow(edit @game, reading, page_time.round().to_int_clamped(), settings.lag_ms)
 }
 
 // Tells the speaker what's coming up.
@@ -147,7 +149,7 @@ fn conduct(reading: Reading) {
 }
 
 fn set_faders(reading: Reading) {
-  coming = @position.coming_mix(@game, reading, @spotlight, keepsake.is_band_loud)
+  coming = @position.coming_mix(@game, reading, @spotlight, settings.is_band_loud)
   if @last_mix != some(coming) {
     Speaker.set_mix(coming)
     @last_mix = coming
@@ -189,7 +191,7 @@ task mime {
 task follow_saved_band {
   restart on keepsake.own_band(@bus)
 
-  if keepsake.linked_band is none and not includes(@game.band, keepsake.own_band(@bus)) {
+  if links.linked_band is none and not includes(@game.band, keepsake.own_band(@bus)) {
     begin_with(keepsake.own_band(@bus))
   }
 }

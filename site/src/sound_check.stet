@@ -1,9 +1,9 @@
 // A dialog that measures how late the player's sound is.
 import widgets/dialog
-import ./keepsake
 import ./presses { takes_as_tap }
 import ./rules/lag { Lag, knock_ms, lag_of, settled_lag, taps_needed }
 import ./rules/score { Cue }
+import ./settings
 import ./sound/speaker { Speaker }
 
 pub view SoundCheck(on.close) {
@@ -33,7 +33,7 @@ pub view SoundCheck(on.close) {
 
     @lags.push(lag_of(reading.heard_at(page_time.round().to_int_clamped())))
     if @measured is some(measured) {
-      keepsake.save_lag(measured)
+      settings.save(:lag(measured))
       Speaker.play(Cue { voice: :effect(:chime), at: reading.written })
     }
   }
@@ -68,7 +68,7 @@ pub view SoundCheck(on.close) {
       <button
         type="button"
         on.click={
-          keepsake.save_lag(0)
+          settings.save(:lag(0))
           @lags = []
           Window.focus("pad")
         }
@@ -81,7 +81,7 @@ pub view SoundCheck(on.close) {
 }
 
 fn allowance() -> Text {
-  direction = if keepsake.lag_ms < 0 { "early" } else { "late" }
-  if keepsake.lag_ms == 0 { return "Your taps aren't being adjusted." }
-  "The game allows for your taps landing {keepsake.lag_ms.abs()} ms {direction}."
+  direction = if settings.lag_ms < 0 { "early" } else { "late" }
+  if settings.lag_ms == 0 { return "Your taps aren't being adjusted." }
+  "The game allows for your taps landing {settings.lag_ms.abs()} ms {direction}."
 }

@@ -1,5 +1,6 @@
 // A heading and a hint, which say what's happening and what to do.
 import ../keepsake
+import ../links
 import ../rules/buses { Bus }
 import ../rules/cast { rattle_count }
 import ../rules/game { Stage }
@@ -31,11 +32,11 @@ fn invitation() -> Text? {
 fn greeting() -> (Text, Text) {
   how_to_play =
     "Turn your sound on, and tap along with the loudest rattle until you've swallowed it."
-  if keepsake.has_broken_link {
+  if links.has_broken_link {
     return ("That link has lost its band, but here's your own bus.", how_to_play)
   }
 
-  if keepsake.linked_band is not none {
+  if links.linked_band is not none {
     return (
       "Someone has grown you a band",
       "Turn your sound on. Every wobble is one of their taps.",
@@ -67,7 +68,7 @@ fn stage_caption(stage: Stage) -> (Text, Text) {
       "The {rattle.creature.title.lower_ascii()} sings it back just as you played it.",
     )
     :horn => ("…toot", "The bus has the last word.")
-    :party if keepsake.linked_band is not none =>
+    :party if links.linked_band is not none =>
       ("Your friend's bus", "Tap to rustle along, or pick a singer for a solo.")
     :party =>
       ("The bus is yours", "Every wobble in this band is your own. Pick a singer for a solo.")

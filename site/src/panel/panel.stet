@@ -1,13 +1,13 @@
 // Everything that's under the picture.
 import icons { Icon }
 import widgets/toasts
-import ../keepsake
+import ../links
+import ../rules/cast { Rattle }
 import ../session
 import ./button { Button }
 import ./caption { caption, what_next }
 import ./phrase { Attempt, Recording, Tightness }
 import ./roster { Roster }
-import ../rules/cast { Rattle }
 
 pub view Panel() {
   <section class="panel">
@@ -52,7 +52,7 @@ view Actions() {
       :paused => <PlayButton label="Carry on"/>
       :playing | :no_sound => {}
     }
-    if keepsake.linked_band is not none {
+    if links.linked_band is not none {
       <Button on.press={session.go_home()}><Icon name={icons.sprout}/>"Grow your own"</Button>
     } else if @is_complete and (session.stage == :party or session.mode != :playing) {
       <Button on.press={copy_link()}><Icon name={icons.link}/>"Copy a link to your band"</Button>
@@ -63,7 +63,7 @@ view Actions() {
 action copy_link() {
   skip if running
 
-  if await Clipboard.write(keepsake.link_to(session.game.band)) {
+  if await Clipboard.write(links.link_to(session.game.band)) {
     toasts.show("Copied. Whoever opens it hears your timing.", kind: :success)
   } else {
     toasts.show("This browser wouldn't copy the link.", kind: :error)
