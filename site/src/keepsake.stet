@@ -11,40 +11,30 @@ const school_key = "kudzu-band"
 const church_key = "kudzu-church-band"
 const tour_key = "kudzu-tour-band"
 
-// Earlier versions kept the school bus's band in :local. That one stands in until another is saved.
-live earlier_band = storage.slot<Text>(school_key, "", from_text: readable_code(:school, _))
+// What a bus has saved. If that's missing or can't be read, the code is its stand-in's.
+data Saved { code: Text = "", is_unreadable: Bool = false }
 
-// A browser that's killed can lose a minute of saves in any area but this.
-live school_band = storage.slot<Text>(
+live earlier_slot = storage.slot<Text>(school_key, "", from_text: readable_code(:school, _))
+
+// Earlier versions kept the school bus's band in :local. That one stands in until another is saved.
+fn stand_in(bus: Bus) -> Saved {
+  if bus != :school { return Saved {} }
+  Saved { code: @earlier_slot.value, is_unreadable: @earlier_slot.is_unreadable }
+}
+
+// A browser that's killed can lose a minute of saves in any area but :unsent. The slots are written
+// out since `stet accept` keeps track of a key only if it's a constant in the call.
+live school_slot = storage.slot<Text>(
   school_key,
-  @earlier_band.value,
+  stand_in(:school).code,
   from_text: readable_code(:school, _),
   area: :unsent,
 )
 
-live church_band =
+live church_slot =
   storage.slot<Text>(church_key, "", from_text: readable_code(:church, _), area: :unsent)
 
-live tour_band = storage.slot<Text>(tour_key, "", from_text: readable_code(:tour, _), area: :unsent)
-
-pub fn own_band(bus: Bus) -> Band {
-  code = match bus {
-    :school => @school_band.value
-    :church => @church_band.value
-    :tour => @tour_band.value
-  }
-
-  band_code.decode(bus, code) else Band { bus }
-}
-
-pub fn has_unreadable_band(bus: Bus) -> Bool {
-  match bus {
-    :school =>
-      @school_band.is_unreadable or (@school_band.found is none and @earlier_band.is_unreadable)
-    :church => @church_band.is_unreadable
-    :tour => @tour_band.is_unreadable
-  }
-}
+live tour_slot = storage.slot<Text>(tour_key, "", from_text: readable_code(:tour, _), area: :unsent)
 
 // The slot sets aside any text that this refuses, before it saves over it.
 fn readable_code(bus: Bus, stored: Str) -> Text? {
@@ -52,37 +42,61 @@ fn readable_code(bus: Bus, stored: Str) -> Text? {
   if band_code.decode(bus, code) is none { none } else { code }
 }
 
-pub fn read_again() {
-  @school_band.read_again()
-  @church_band.read_again()
-  @tour_band.read_again()
+pub fn own_band(bus: Bus) -> Band { band_code.decode(bus, saved_on(bus).code) else Band { bus } }
+
+pub fn has_unreadable_band(bus: Bus) -> Bool { saved_on(bus).is_unreadable }
+
+// A slot can't be returned, listed or handed to a closure, so this and the three functions after it
+// each name all three. They can't share one match either, since the prover goes by what a function
+// might call. `read_again` mustn't be able to write, and `save` mustn't reach a slot's `change`,
+// which may run a handler and would put `session.tap` beyond the prover.
+fn saved_on(bus: Bus) -> Saved {
+  match bus {
+    :school => saved_in(@school_slot, bus)
+    :church => saved_in(@church_slot, bus)
+    :tour => saved_in(@tour_slot, bus)
+  }
 }
 
-// The slot's `change` may run a handler, which would put `session.tap` beyond the prover.
+pub fn read_again() {
+  @school_slot.read_again()
+  @church_slot.read_again()
+  @tour_slot.read_again()
+}
+
 pub fn save(won: Band) {
   claim before Storage.set(_, key, _) { spares_other_buses(won.bus, key) }
 
   match won.bus {
-    :school => @school_band.set(code_to_save(won, school_key, @earlier_band.value))
-    :church => @church_band.set(code_to_save(won, church_key, ""))
-    :tour => @tour_band.set(code_to_save(won, tour_key, ""))
+    :school => @school_slot.set(code_to_save(won, school_key))
+    :church => @church_slot.set(code_to_save(won, church_key))
+    :tour => @tour_slot.set(code_to_save(won, tour_key))
   }
-}
-
-// The slot may not have heard yet of another tab's save, so this reads its key afresh.
-fn code_to_save(won: Band, key: Str, stand_in: Str) -> Text {
-  stored = Storage.get(:unsent, key) else ""
-  var code: Text = readable_code(won.bus, stored) else stand_in
-  saving.record(edit code, won)
-  code
 }
 
 pub fn erase_band(shown: Band) {
   match shown.bus {
-    :school => @school_band.change(code => saving.erase(edit code, shown))
-    :church => @church_band.change(code => saving.erase(edit code, shown))
-    :tour => @tour_band.change(code => saving.erase(edit code, shown))
+    :school => erase_from(@school_slot, shown)
+    :church => erase_from(@church_slot, shown)
+    :tour => erase_from(@tour_slot, shown)
   }
+}
+
+fn saved_in(slot: storage.slot<Text>, bus: Bus) -> Saved {
+  is_unreadable = slot.is_unreadable or (slot.found is none and stand_in(bus).is_unreadable)
+  Saved { code: slot.value, is_unreadable }
+}
+
+// The slot may not have heard yet of another tab's save, so this reads its key afresh.
+fn code_to_save(won: Band, key: Str) -> Text {
+  stored = Storage.get(:unsent, key) else ""
+  var code: Text = readable_code(won.bus, stored) else stand_in(won.bus).code
+  saving.record(edit code, won)
+  code
+}
+
+fn erase_from(slot: storage.slot<Text>, shown: Band) {
+  slot.change(code => saving.erase(edit code, shown))
 }
 
 spec fn spares_other_buses(bus: Bus, key: Str) -> Bool {
