@@ -1,12 +1,14 @@
 import test_tabs { css, wait }
-import ./listener {
-  FakeSpeaker, full_band, heading, heard, interrupt, latency_ms, listen_for, listen_to, mirror,
-  next_note, notes_during, open_game, open_saved_game, stall_for, start_game, tap_along, times_of,
-  volume_of, wait_for_heading, wait_until,
-}
-import ./sound/speaker { Speaker }
+import ./listener { listen_for, listen_to, mirror, next_note, tap_along, wait_until }
+import ./onlooker { heading, held_notes, turns, wait_for_heading }
 import ./rules/playhead { Reading }
 import ./rules/score { Voice }
+import ./sample_bands { full_band }
+import ./sound/fake_speaker {
+  FakeSpeaker, heard, interrupt, latency_ms, notes_during, stall_for, times_of, volume_of,
+}
+import ./sound/speaker { Speaker }
+import ./visitor { open_game, open_saved_game, start_game }
 
 with test_tabs, Speaker = FakeSpeaker {}
 
@@ -128,7 +130,7 @@ test "a late tap on a count-in's last note isn't taken for the note that's due" 
   listen_for(1s)
   tab.press("space")
   _ = tap_along(tab, :rattle(:buckle), [60; 7])
-  expect times_of(:effect(:slip)).is_empty() and tab.count(css(".turn.done")) == 8
+  expect times_of(:effect(:slip)).is_empty() and turns(tab) == 8
 }
 
 test "a page that stalls costs no turns, and counts the player in again" {
@@ -138,7 +140,7 @@ test "a page that stalls costs no turns, and counts the player in again" {
   stall_for(5s)
   if each(true, false) { tab.press("space") }
   listen_to(mirror, 4)
-  expect tab.count(css(".turn.done")) == 10 and heading(tab) == "Listen…"
+  expect turns(tab) == 10 and heading(tab) == "Listen…"
   _ = tap_along(tab, mirror, [0; 6])
   expect heading(tab) == "Swallowed!"
 }
@@ -156,7 +158,7 @@ test "a stall that misses a knock of a count-in starts it again, and a shorter o
   knocks = notes_during(mirror, () => listen_to(mirror, 4))[..4]
   expect knocks.map(at => at - knocks[0]) == [0, 640, 1280, 1920]
   expect (knocks[0] == first_knock) == (stall == 200ms)
-  expect heading(tab) == "Listen…" and tab.count(css(".berry.done")) == 2
+  expect heading(tab) == "Listen…" and held_notes(tab) == 2
   _ = tap_along(tab, mirror, [50, -70])
   expect tab.stored(:unsent, "kudzu-band") == `"-30.650.1330.1850"`
 }
@@ -261,5 +263,5 @@ test "a tap that was in time still counts if it's slow to reach the page" {
   reading = Speaker.read_clock()
   Speaker.read_clock.answer_next(Reading { ..reading, heard: reading.heard - 95 })
   tab.press("space")
-  expect tab.count(css(".turn.done")) == 1
+  expect turns(tab) == 1
 }

@@ -1,10 +1,11 @@
 import test_tabs { BrowserTab, css }
-import ./listener {
-  FakeSpeaker, heading, key_of, listen_for, listen_to, mirror, open_game, open_saved_game, progress,
-  save_of, shown_bus, start_game, tap_along, times_of, turns, wait_for_heading,
-}
+import ./listener { listen_for, listen_to, mirror, tap_along }
+import ./onlooker { heading, progress, shown_bus, turns, wait_for_heading }
 import ./rules/cast { Creature }
+import ./sample_bands { key_of, save_of }
+import ./sound/fake_speaker { FakeSpeaker, times_of }
 import ./sound/speaker { Speaker }
+import ./visitor { open_game, open_saved_game, start_game }
 
 with test_tabs, Speaker = FakeSpeaker {}
 

@@ -1,10 +1,10 @@
 import test_tabs { css }
-import ./listener {
-  FakeSpeaker, full_band, heading, listen_for, listen_to, mirror, open_game, open_saved_game,
-  key_of, notes_during, progress, save_of, shown_bus, turns, wait_until, start_game, tap_along,
-  times_of, wait_for_heading,
-}
+import ./listener { listen_for, listen_to, mirror, tap_along, wait_until }
+import ./onlooker { heading, progress, shown_bus, turns, wait_for_heading }
+import ./sample_bands { full_band, key_of, save_of }
+import ./sound/fake_speaker { FakeSpeaker, notes_during, times_of }
 import ./sound/speaker { Speaker }
+import ./visitor { open_game, open_saved_game, start_game }
 
 with test_tabs, Speaker = FakeSpeaker {}
 

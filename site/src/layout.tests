@@ -1,9 +1,12 @@
 // Nothing that's read or pressed runs off the sides of the screen, or into its neighbor.
 import json
 import test_tabs { BoundingBox, BrowserTab, css }
-import ./listener { FakeSpeaker, key_of, open_on_phone, save_of, wait_for_heading }
+import ./onlooker { wait_for_heading }
 import ./rules/cast { Rattle }
+import ./sample_bands { key_of, save_of }
+import ./sound/fake_speaker { FakeSpeaker }
 import ./sound/speaker { Speaker }
+import ./visitor { open_on_touch_screen }
 
 with test_tabs, Speaker = FakeSpeaker {}
 
@@ -29,7 +32,7 @@ fn expect_to_fit(tab: BrowserTab, width: Int) {
 
 test "the spring and the party fit a phone that's 320 by 568" {
   set_time_limit(120s)
-  tab = open_on_phone(320, 568, won: 7)
+  tab = open_on_touch_screen(320, 568, won: 7)
   tab.press("space")
   wait_for_heading(tab, "Tap along with the spring in the last seat")
   expect tab.count(css(".berry")) == 7
@@ -64,7 +67,7 @@ fn early_band(won: Int) -> Text {
 
 test "the last rattle fits any screen from 320 pixels wide, while waiting, playing and paused" {
   set_time_limit(120s)
-  tab = open_on_phone(320, 568)
+  tab = open_on_touch_screen(320, 568)
   tab.store(:unsent, key_of(:school), json.quote(early_band(7)))
   expect_to_fit_any_screen(tab)
   tab.press("space")
@@ -76,7 +79,7 @@ test "the last rattle fits any screen from 320 pixels wide, while waiting, playi
 
 test "a whole band fits any screen from 320 pixels wide, whether it's yours or a friend's" {
   set_time_limit(120s)
-  tab = open_on_phone(320, 568)
+  tab = open_on_touch_screen(320, 568)
   tab.store(:unsent, key_of(:school), json.quote(early_band(8)))
   party = each("The bus is yours", "Your friend's bus")
   if party == "Your friend's bus" { tab.visit("/?band={early_band(8)}") }

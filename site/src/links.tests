@@ -1,11 +1,12 @@
 import test_tabs { BrowserTab, TabStorageArea, css }
-import ./listener {
-  FakeSpeaker, full_band, full_church_band, full_tour_band, heading, listen_for, open_saved_game,
-  open_game, progress, shown_bus, times_of, wait_for_heading,
-}
+import ./listener { listen_for }
+import ./onlooker { heading, progress, shown_bus, wait_for_heading }
 import ./rules/buses { Bus }
 import ./rules/cast { Creature }
+import ./sample_bands { full_band, full_church_band, full_tour_band }
+import ./sound/fake_speaker { FakeSpeaker, times_of }
 import ./sound/speaker { Speaker }
+import ./visitor { open_game, open_saved_game }
 
 with test_tabs, Speaker = FakeSpeaker {}
 

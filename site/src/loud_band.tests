@@ -1,12 +1,12 @@
 import test_tabs { BrowserTab, css, open_blank_tab, wait }
-import ./listener {
-  FakeSpeaker, full_band, full_tour_band, heading, key_of, open_game, open_saved_game, progress,
-  save_of, last_mix, listen_for, listen_to, mirror, shown_bus, start_game, tap_along, times_of,
-  turns, volume_of, wait_for_heading, heard,
-}
+import ./listener { listen_for, listen_to, mirror, tap_along }
+import ./onlooker { heading, progress, shown_bus, turns, wait_for_heading }
 import ./rules/buses { Bus }
 import ./rules/score { Cue, all_voices }
+import ./sample_bands { full_band, full_tour_band, key_of, save_of }
+import ./sound/fake_speaker { FakeSpeaker, band_volumes, effect_count, heard, times_of, volume_of }
 import ./sound/speaker { Speaker }
+import ./visitor { open_game, open_saved_game, start_game }
 
 with test_tabs, Speaker = FakeSpeaker {}
 
@@ -103,8 +103,6 @@ test "the switch works even if there's no room to save it" {
   expect is_on(tab)
 }
 
-fn band_volumes(won: Int) -> List<Int> { last_mix().creatures[..won].map(level => level.volume) }
-
 // The faders move with each frame, and these tests have five frames a second.
 fn await_frame() { listen_for(200ms) }
 
@@ -133,10 +131,6 @@ test "the switch turns the bullfrog up and down, and leaves the stop arm and its
   }
 
   expect times_of(:effect(:slip)).is_empty()
-}
-
-fn effect_count() -> Int {
-  Speaker.play.calls.count(call => call.args.cue.voice is :effect(_))
 }
 
 test "a touch on the switch isn't a tap, and doesn't let go of a phrase that's being held" {

@@ -1,11 +1,11 @@
 // The church bus and the tour bus, played by ear on the whole page.
-import test_tabs { BrowserTab, css }
-import ./listener {
-  FakeSpeaker, heading, heard, listen_for, listen_to, mirror, notes_during, open_saved_game,
-  start_game, tap_along, times_of, turns, wait_for_heading, wait_until,
-}
+import test_tabs { BrowserTab }
+import ./listener { listen_for, listen_to, mirror, tap_along, wait_until }
+import ./onlooker { heading, turns, wait_for_heading }
 import ./rules/cast { Creature }
+import ./sound/fake_speaker { FakeSpeaker, heard, times_of }
 import ./sound/speaker { Speaker }
+import ./visitor { open_saved_game, start_game }
 
 with test_tabs, Speaker = FakeSpeaker {}
 

@@ -1,14 +1,12 @@
 import test_tabs { BoundingBox, BrowserTab, css }
-import ./listener {
-  FakeSpeaker, full_band, heading, listen_for, listen_to, mirror, open_game, open_on_phone,
-  open_saved_game, shown_bus, start_game, tap_along, times_of, turns, wait_for_heading, wait_until,
-}
-import ./rules/score { Effect }
+import ./listener { listen_for, listen_to, mirror, tap_along, wait_until }
+import ./onlooker { heading, shown_bus, turns, wait_for_heading }
+import ./sample_bands { full_band }
+import ./sound/fake_speaker { FakeSpeaker, effect_count, times_of }
 import ./sound/speaker { Speaker }
+import ./visitor { open_game, open_on_touch_screen, open_saved_game, start_game }
 
 with test_tabs, Speaker = FakeSpeaker {}
-
-fn effect_count() -> Int { Effect.all.sum(effect => times_of(:effect(effect)).size) }
 
 fn touch_bus(tab: BrowserTab) { tab.tap(css(".world")) }
 
@@ -165,7 +163,7 @@ test "the touch that starts the game doesn't press a button that moves under it"
 
 test "the touch that wins the mirror doesn't press Start over, though that appears under it" {
   set_time_limit(120s)
-  tab = open_on_phone(390, 800)
+  tab = open_on_touch_screen(390, 800)
   tab.press("space")
   listen_to(mirror, 4)
   _ = tap_along(tab, mirror, [0; 15])
@@ -183,7 +181,7 @@ test "the touch that wins the mirror doesn't press Start over, though that appea
 
 test "a touch that's down as the party starts doesn't choose the bus that appears under it" {
   set_time_limit(120s)
-  tab = open_on_phone(320, 568, won: 8)
+  tab = open_on_touch_screen(320, 568, won: 8)
   tab.press("space")
   wait_for_heading(tab, "…toot")
   party = times_of(:effect(:horn))[0] + 1920
@@ -221,7 +219,7 @@ fn press_at(tab: BrowserTab, box: BoundingBox, is_finger: Bool, meanwhile: fn())
 test "wherever a pause puts a button, a press that landed there as a tap is only a tap" {
   set_time_limit(120s)
   is_finger = each(true, false)
-  tab = open_on_phone(390, 800, won: each(0, 8))
+  tab = open_on_touch_screen(390, 800, won: each(0, 8))
   for key in ["space", "escape"] { tab.press(key) }
   paused = tab.screen()
   for taps, box in tab.bounding_boxes(css(".buses button, .actions button")) {
@@ -233,7 +231,7 @@ test "wherever a pause puts a button, a press that landed there as a tap is only
 
 test "a tap on a singer as the party starts gives it no solo, and the next touch does only that" {
   set_time_limit(120s)
-  tab = open_on_phone(390, 800, won: 8)
+  tab = open_on_touch_screen(390, 800, won: 8)
   tab.press("space")
   singer = tab.bounding_boxes(css(".member"))[1]
   press_at(tab, singer, true, () => wait_for_heading(tab, "The bus is yours"))
@@ -264,7 +262,7 @@ test "no press on any button is a tap" {
 
 test "Space carries on after a double click on Pause, and presses a button that Tab has reached" {
   set_time_limit(120s)
-  tab = open_on_phone(1000, 700)
+  tab = open_on_touch_screen(1000, 700)
   tab.press("space")
   tab.double_click("Pause")
   expect heading(tab) == "Paused"
@@ -322,7 +320,7 @@ fn make_press(tab: BrowserTab, gesture: Gesture, target: Str) {
 test "however a press ends, and wherever the focus was, Space then taps or carries on" {
   set_time_limit(120s)
   (target, is_paused) = (each("Loud band", css("h1")), each(true, false))
-  tab = open_on_phone(1000, 700)
+  tab = open_on_touch_screen(1000, 700)
   tab.press("space")
   for gesture in Gesture.all {
     if is_paused { tab.press("escape") }

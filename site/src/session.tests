@@ -1,10 +1,10 @@
 // Near misses, played by ear on the whole page.
 import test_tabs { BrowserTab, css, wait }
-import ./listener {
-  FakeSpeaker, heading, heard, interrupt, listen_for, listen_to, mirror, next_note, open_saved_game,
-  last_mix, notes_during, start_game, tap_along, times_of, turns, wait_for_heading, wait_until,
-}
+import ./listener { listen_for, listen_to, mirror, next_note, tap_along, wait_until }
+import ./onlooker { heading, held_notes, turns, wait_for_heading }
 import ./rules/score { Effect }
+import ./sound/fake_speaker { FakeSpeaker, band_volumes, heard, interrupt, notes_during, times_of }
+import ./visitor { open_saved_game, start_game }
 
 with test_tabs, Speaker = FakeSpeaker {}
 
@@ -62,9 +62,9 @@ test "a near miss lets go of the held phrase, and only the next four hits are su
   set_time_limit(120s)
   tab = start_game()
   note = wind_mirror(tab, 14)
-  expect turns(tab) == 12 and tab.count(css(".berry.done")) == 2
+  expect turns(tab) == 12 and held_notes(tab) == 2
   tap_at(tab, note + 150)
-  expect turns_at(tab, note + 400) == 11 and tab.count(css(".berry.done")) == 0
+  expect turns_at(tab, note + 400) == 11 and held_notes(tab) == 0
   _ = tap_along(tab, mirror, [70])
   expect times_of(:effect(:chime)).size == 2
   taps = tap_along(tab, mirror, [10, -20, 30, -40])
@@ -139,7 +139,7 @@ test "after a count-in that's sat out, an early tap may be taken for its last no
   listen_to(:rattle(:buckle), 6)
   note = heard() + 160
   expect notes_during(:effect(answer), () => tap_at(tab, note - early)).size == 1
-  expect turns_at(tab, note + 400) == left and tab.count(css(".berry.done")) == held
+  expect turns_at(tab, note + 400) == left and held_notes(tab) == held
   expect times_of(:effect(:slip)).is_empty()
 }
 
@@ -151,9 +151,9 @@ test "a singer's solo outlasts a pause, but not a trip to another bus" {
   tab.click("Give the katydid a solo")
   for key in ["escape", "space"] { tab.press(key) }
   listen_for(3s)
-  expect last_mix().creatures.map(level => level.volume) == [15, 100, 15, 15, 15, 15, 15, 15]
+  expect band_volumes(8) == [15, 100, 15, 15, 15, 15, 15, 15]
   expect times_of(:effect(:horn)).size == 1
   for key in ["right", "left", "space"] { tab.press(key) }
   wait_for_heading(tab, "The bus is yours")
-  expect last_mix().creatures.map(level => level.volume) == List.filled(8, 75)
+  expect band_volumes(8) == List.filled(8, 75)
 }

@@ -1,8 +1,9 @@
 import test_tabs { css, wait }
-import ./listener {
-  FakeSpeaker, heading, interrupt, listen_to, mirror, open_game, start_game, tap_along, times_of,
-}
+import ./listener { listen_to, mirror, tap_along }
+import ./onlooker { heading, turns }
+import ./sound/fake_speaker { FakeSpeaker, interrupt, times_of }
 import ./sound/speaker { Speaker }
+import ./visitor { open_game, start_game }
 
 with test_tabs, Speaker = FakeSpeaker {}
 
@@ -36,7 +37,7 @@ test "a sound check that's abandoned changes nothing, and the game carries on" {
   tab.press("space")
   listen_to(mirror, 4)
   _ = tap_along(tab, mirror, [0])
-  expect tab.count(css(".turn.done")) == 4 and times_of(:effect(:knock)) == knocks
+  expect turns(tab) == 4 and times_of(:effect(:knock)) == knocks
 }
 
 test "a sound check doesn't measure taps against a speaker that has stopped" {

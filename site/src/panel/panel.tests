@@ -1,10 +1,11 @@
 import test_tabs { css }
-import ../listener {
-  FakeSpeaker, full_band, last_mix, listen_for, listen_to, mirror, open_game, open_saved_game,
-  start_game, tap_along, times_of, wait_for_heading,
-}
+import ../listener { listen_for, listen_to, mirror, tap_along }
+import ../onlooker { held_notes, turns, wait_for_heading }
 import ../rules/buses { Bus }
+import ../sample_bands { full_band }
+import ../sound/fake_speaker { FakeSpeaker, band_volumes, last_mix, times_of }
 import ../sound/speaker { Speaker }
+import ../visitor { open_game, open_saved_game, start_game }
 
 with test_tabs, Speaker = FakeSpeaker {}
 
@@ -16,11 +17,11 @@ test "the strip puts each tap where it fell, and hides the notes that are to be 
   expect tab.attribute(css(".miss"), "transform") == "translate(400)"
 
   // The late tap and the note that went by cost one turn between them.
-  expect tab.count(css(".turn")) == 12 and tab.count(css(".turn.done")) == 1
+  expect tab.count(css(".turn")) == 12 and turns(tab) == 1
   _ = tap_along(tab, mirror, [0; 5])
-  expect tab.count(css(".turn.done")) == 6
+  expect turns(tab) == 6
   _ = tap_along(tab, mirror, [0; 9])
-  expect tab.count(css(".ring")) == 0 and tab.count(css(".berry.done")) == 3
+  expect tab.count(css(".ring")) == 0 and held_notes(tab) == 3
   expect tab.attribute(css(".tightness"), "aria-valuenow") == "15"
 
   // In the solo it shows the phrase that was kept.
@@ -43,7 +44,7 @@ test "at the party a singer can be given a solo, and Space doesn't take it back"
   wait_for_heading(tab, "The bus is yours")
   tab.click("Give the katydid a solo")
   tab.press("space")
-  expect last_mix().creatures.map(level => level.volume) == [15, 100, 15, 15, 15, 15, 15, 15]
+  expect band_volumes(8) == [15, 100, 15, 15, 15, 15, 15, 15]
   expect tab.count(css(".hit")) == 3 and tab.count(css(`.hit[transform="translate(180)"]`)) == 1
   tab.press_in("Give the katydid a solo", "space")
   listen_for(200ms)

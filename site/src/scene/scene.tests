@@ -1,9 +1,9 @@
 import test_tabs { css }
-import ../listener {
-  FakeSpeaker, listen_for, mirror, next_note, open_saved_game, start_game, tap_along, wait_until,
-}
+import ../listener { listen_for, mirror, next_note, tap_along, wait_until }
 import ../rules/buses
+import ../sound/fake_speaker { FakeSpeaker }
 import ../sound/speaker { Speaker }
+import ../visitor { open_saved_game, start_game }
 
 with test_tabs, Speaker = FakeSpeaker {}
 
