@@ -40,3 +40,8 @@ pub fn tap_along(tab: BrowserTab, voice: Voice, lates: [Int]) -> List<Int> {
 
   taps
 }
+
+pub fn tap_at(tab: BrowserTab, time: Int) {
+  wait_until(time)
+  tab.press("space")
+}

@@ -1,126 +1,107 @@
-// Near misses, played by ear on the whole page.
-import test_tabs { BrowserTab, css, wait }
-import ./listener { listen_for, listen_to, mirror, next_note, tap_along, wait_until }
-import ./onlooker { heading, held_notes, turns, wait_for_heading }
+// Pauses, freezes, calls and the count-ins that follow them, played by ear on the whole page.
+import test_tabs { css, wait }
+import ./listener { listen_for, listen_to, mirror, next_note, tap_along, tap_at, wait_until }
+import ./onlooker { heading, held_notes, turns, turns_at, wait_for_heading }
+import ./rules/playhead { Reading }
 import ./rules/score { Effect }
-import ./sound/fake_speaker { FakeSpeaker, band_volumes, heard, interrupt, notes_during, times_of }
+import ./sound/fake_speaker {
+  FakeSpeaker, band_volumes, heard, interrupt, latency_ms, notes_during, stall_for, times_of,
+  volume_of,
+}
+import ./sound/speaker { Speaker }
 import ./visitor { open_saved_game, start_game }
 
 with test_tabs, Speaker = FakeSpeaker {}
 
-// Hits the mirror's next notes, and returns when the one after them will be heard.
-fn wind_mirror(tab: BrowserTab, hits: Int) -> Int {
-  tap_along(tab, mirror, List.filled(hits, 0))[hits - 1] + 640
-}
+test "a pause stops the sound, keeps the tendril, and ends with a count-in" {
+  set_time_limit(120s)
+  tab = start_game()
+  _ = tap_along(tab, mirror, [0; 6])
+  match each("button", "key", "hidden") {
+    "button" => tab.click("Pause")
+    "key" => tab.press("escape")
+    else => tab.hide()
+  }
 
-fn tap_at(tab: BrowserTab, time: Int) {
-  wait_until(time)
+  paused_at = heard()
+  listen_for(1m)
+  tab.show()
+  expect heading(tab) == "Paused" and times_of(mirror).all(at => at < paused_at + 600)
   tab.press("space")
-}
-
-// Frames count the notes that have gone by, so this has them come quickly for the last stretch.
-fn turns_at(tab: BrowserTab, time: Int) -> Int {
-  tab.set_frame_rate(60)
-  wait_until(time - 40)
-  wait_until(time)
-  tab.set_frame_rate(5)
-  turns(tab)
-}
-
-test "a note and one stray tap within 240 ms of it cost a turn between them" {
-  set_time_limit(120s)
-  (lates, flops, left) = each<(List<Int>, Int, Int)>(
-    ([], 0, 7),
-    ([150], 1, 7),
-    ([240], 1, 7),
-    ([-150], 1, 7),
-    ([-240], 1, 7),
-    ([241], 1, 6),
-    ([-241], 1, 6),
-    ([-150, 150], 2, 6),
-    ([150, 200], 2, 6),
-    ([-200, -150], 2, 6),
-  )
-  tab = start_game()
-  note = wind_mirror(tab, 8)
-  for late in lates { tap_at(tab, note + late) }
-  expect turns_at(tab, note + 400) == left
-  expect times_of(:effect(:slip)).size == flops and tab.count(css(".miss")) == flops
-}
-
-test "an early near miss costs its turn at once, and leaves its note to be hit" {
-  tab = start_game()
-  note = wind_mirror(tab, 8)
-  tap_at(tab, note - 150)
-  expect turns(tab) == 7
-  tap_at(tab, note)
-  expect turns_at(tab, note + 400) == 8
-  expect times_of(:effect(:slip)).size == 1 and times_of(:effect(:pluck)).size == 9
-}
-
-test "a near miss lets go of the held phrase, and only the next four hits are sung" {
-  set_time_limit(120s)
-  tab = start_game()
-  note = wind_mirror(tab, 14)
-  expect turns(tab) == 12 and held_notes(tab) == 2
-  tap_at(tab, note + 150)
-  expect turns_at(tab, note + 400) == 11 and held_notes(tab) == 0
-  _ = tap_along(tab, mirror, [70])
-  expect times_of(:effect(:chime)).size == 2
-  taps = tap_along(tab, mirror, [10, -20, 30, -40])
-  expect heading(tab) == "Swallowed!"
-  listen_for(6s)
-  expect times_of(:creature(:bullfrog))[..8]
-    == taps.map(at => at + 2560) + taps.map(at => at + 5120)
-}
-
-test "a tap that's halfway between two notes pays for only one of them" {
-  set_time_limit(120s)
-  tab = open_saved_game(1)
-  tab.press("space")
-  wait_for_heading(tab, "Tap along with the creaking stop arm")
-  note = tap_along(tab, :rattle(:stop_arm), [0; 6])[3] + 2560
-  expect turns(tab) == 6
-  tap_at(tab, note + 160)
-  expect turns(tab) == 5
-  expect turns_at(tab, note + 320 + 400) == 4
-}
-
-test "a slip isn't shared across a pause, or a call" {
-  set_time_limit(120s)
-  tab = start_game()
-  tap_at(tab, wind_mirror(tab, 8) - 150)
-  if each(true, false) { tab.press("escape") } else { interrupt() }
-  wait(1s)
-  tab.press("space")
-
-  // This passes over the note that was already on its way.
-  listen_for(200ms)
   listen_to(mirror, 4)
-  expect heading(tab) == "Listen…" and turns(tab) == 7
-  expect turns_at(tab, next_note(mirror) + 400) == 6
+  expect heading(tab) == "Listen…"
+  _ = tap_along(tab, mirror, [0; 10])
+  expect heading(tab) == "Swallowed!"
 }
 
-test "a count-in's free tap doesn't pay for the note after it" {
+test "a phrase that's held across a pause is sung back in one piece" {
+  set_time_limit(120s)
   tab = start_game()
-  _ = wind_mirror(tab, 8)
+  _ = tap_along(tab, mirror, [0; 12])
+  _ = tap_along(tab, mirror, [-30, 10])
+  tab.press("escape")
+  listen_for(each(0ms, 4321ms))
+  tab.press("space")
+  listen_to(mirror, 4)
+  _ = tap_along(tab, mirror, [50, -70])
+  expect tab.stored(:unsent, "kudzu-band") == `"-30.650.1330.1850"`
+}
+
+test "a tight rattle comes back for a count-in, and then it's silent again" {
+  set_time_limit(120s)
+  tab = start_game()
+  _ = tap_along(tab, mirror, [0; 13])
   tab.press("escape")
   tab.press("space")
-  listen_to(mirror, 4)
-  note = heard() + 640
-  tap_at(tab, note - 150)
-  expect times_of(:effect(:rustle)).size == 1 and turns(tab) == 8
-  expect turns_at(tab, note + 400) == 7
+  for _ in 0..4 {
+    wait_until(next_note(mirror) - latency_ms)
+    expect heading(tab) == "Listen…" and volume_of(:mirror) == 42
+    listen_to(mirror, 1)
+  }
+
+  wait_until(next_note(mirror))
+  expect volume_of(:mirror) == 0
 }
 
-test "on the tour bus a hit is still within 120 ms, and a near miss within 240" {
-  (late, left) = each((120, 7), (121, 5), (240, 5), (241, 4))
-  tab = start_game(bus: :tour)
-  taps = tap_along(tab, mirror, [0; 6])
-  expect taps.map(at => at - taps[0]) == [0, 600, 1200, 2100, 2700, 3300] and turns(tab) == 6
-  note = taps[0] + 4200
-  tap_at(tab, note + late)
-  expect turns_at(tab, note + 400) == left
+test "a pause just after a solo is counted in by the rattle, and not by the solo again" {
+  set_time_limit(120s)
+  tab = open_saved_game(3)
+  tab.click("Start creeping")
+  wait_for_heading(tab, "Tap along with the driver's fan")
+  _ = tap_along(tab, :rattle(:fan), [0; 2])
+  tab.press("escape")
+  listen_for(1s)
+  tab.press("space")
+  listen_to(:rattle(:fan), 1)
+  expect heading(tab) == "Listen…" and volume_of(:fan) == 79
+}
+
+test "after the briefest pause, the count-in waits for the notes that were on their way" {
+  tab = start_game()
+  _ = tap_along(tab, mirror, [0; 2])
+  listen_for(400ms)
+  last_cued = Speaker.play.calls.map(call => call.args.cue.at).max() else 0
+  tab.press("escape")
+  cued_count = Speaker.play.calls.size
+  tab.press("space")
+  listen_for(1s)
+  expect Speaker.play.calls[cued_count..].all(call => call.args.cue.at > last_cued)
+  expect tab.count(css(".hit")) == 0
+}
+
+test "a late tap on a count-in's last note isn't taken for the note that's due" {
+  set_time_limit(120s)
+  tab = open_saved_game(6)
+  tab.click("Start creeping")
+  wait_for_heading(tab, "Tap along with the swinging buckle")
+
+  // The pause comes between the buckle's two notes that are a step apart.
+  _ = tap_along(tab, :rattle(:buckle), [60; 7])
+  tab.press("escape")
+  listen_for(1s)
+  tab.press("space")
+  _ = tap_along(tab, :rattle(:buckle), [60; 7])
+  expect times_of(:effect(:slip)).is_empty() and turns(tab) == 8
 }
 
 // The buckle's last note in this count-in is 160 ms before the one that's due.
@@ -156,4 +137,68 @@ test "a singer's solo outlasts a pause, but not a trip to another bus" {
   for key in ["right", "left", "space"] { tab.press(key) }
   wait_for_heading(tab, "The bus is yours")
   expect band_volumes(8) == List.filled(8, 75)
+}
+
+test "a page that stalls costs no turns, and counts the player in again" {
+  set_time_limit(120s)
+  tab = start_game()
+  _ = tap_along(tab, mirror, [0; 10])
+  stall_for(5s)
+  if each(true, false) { tab.press("space") }
+  listen_to(mirror, 4)
+  expect turns(tab) == 10 and heading(tab) == "Listen…"
+  _ = tap_along(tab, mirror, [0; 6])
+  expect heading(tab) == "Swallowed!"
+}
+
+test "a stall that misses a knock of a count-in starts it again, and a shorter one keeps its beat" {
+  set_time_limit(120s)
+  tab = start_game()
+  _ = tap_along(tab, mirror, [0; 12])
+  _ = tap_along(tab, mirror, [-30, 10])
+  tab.press("escape")
+  tab.press("space")
+  first_knock = Speaker.read_clock().written + 400
+  stall = each(2200ms, 200ms)
+  stall_for(stall)
+  knocks = notes_during(mirror, () => listen_to(mirror, 4))[..4]
+  expect knocks.map(at => at - knocks[0]) == [0, 640, 1280, 1920]
+  expect (knocks[0] == first_knock) == (stall == 200ms)
+  expect heading(tab) == "Listen…" and held_notes(tab) == 2
+  _ = tap_along(tab, mirror, [50, -70])
+  expect tab.stored(:unsent, "kudzu-band") == `"-30.650.1330.1850"`
+}
+
+test "the horn still toots if the page stalls when it's due" {
+  set_time_limit(120s)
+  tab = open_saved_game(8)
+  tab.click("Strike up the band")
+  listen_for(7s)
+  stall_for(2s)
+  wait_for_heading(tab, "The bus is yours")
+  expect times_of(:effect(:horn)).size == 1
+}
+
+test "a tap that was in time still counts if it's slow to reach the page" {
+  tab = start_game()
+  listen_to(mirror, 1)
+  tab.set_frame_rate(60)
+  listen_for(210ms)
+  reading = Speaker.read_clock()
+  Speaker.read_clock.answer_next(Reading { ..reading, heard: reading.heard - 95 })
+  tab.press("space")
+  expect turns(tab) == 1
+}
+
+test "the tap that brings the sound back after a call isn't a miss, and there's a count-in" {
+  set_time_limit(120s)
+  tab = start_game()
+  _ = tap_along(tab, mirror, [0; 14])
+  interrupt()
+  wait(3s)
+  tab.press("space")
+  expect times_of(:effect(:slip)).is_empty()
+  listen_to(mirror, 4)
+  _ = tap_along(tab, mirror, [0; 2])
+  expect heading(tab) == "Swallowed!"
 }
