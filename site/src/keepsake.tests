@@ -8,10 +8,12 @@ import ./visitor { open_game, open_saved_game, start_game }
 
 with test_tabs, Speaker = FakeSpeaker {}
 
-test "a reload keeps the creatures and their timing" {
+test "a creature is saved where a killed browser can't lose it, and a reload keeps its timing" {
   tab = start_game()
   _ = tap_along(tab, mirror, [0; 12])
   _ = tap_along(tab, mirror, [0, 10, 30, -40])
+
+  // Of the areas for text, only :unsent is written through to the disk.
   expect tab.stored(:unsent, "kudzu-band") == `"0.650.1310.1880"`
   tab.reload()
   expect tab.is_visible("You've swallowed 1 of the bus's 8 rattles.")
@@ -20,13 +22,6 @@ test "a reload keeps the creatures and their timing" {
   wait_for_heading(tab, "Tap along with the creaking stop arm")
   croaks = times_of(:creature(:bullfrog))
   expect croaks[..5].map(at => at - croaks[0]) == [0, 650, 1310, 1880, 2560]
-}
-
-// Of the areas for text, only :unsent is written through to the disk.
-test "a creature is saved where a browser that's killed can't lose it" {
-  tab = start_game()
-  _ = tap_along(tab, mirror, [0; 16])
-  expect tab.stored(:unsent, "kudzu-band") == `"0.640.1280.1920"`
 }
 
 test "a band that an earlier version saved can be added to, or erased for good" {

@@ -1,6 +1,4 @@
-import ./players { game_after, hit }
-
-type Wobble = Int where -120 <= it <= 120
+import ./players { Wobble, game_after, hit }
 
 expect encode(game_after(2, late: -9).band) == "-9.631.1271.1911_631.951.1911"
 expect decode(:tour, "") == Band { bus: :tour }

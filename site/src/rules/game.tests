@@ -1,6 +1,4 @@
-import ./players { game_after, hit }
-
-type Wobble = Int where -120 <= it <= 120
+import ./players { Wobble, game_after, hit }
 
 test "the mirror is tight after twelve hits, and swallowed after four more" {
   var game = game_after(0), outcomes = List<Outcome>()
@@ -38,19 +36,11 @@ test "taps are free during a solo, and at the party" {
   expect party.tap(999_999) == :unjudged and party == game_after(8)
 }
 
-test "hammering the key swallows nothing" {
-  var game = game_after(each(0..8), bus: each(Bus.school, :church, :tour))
-  (won, start) = (game.band.songs.size, game.solo_ends)
-  gap = each(40, 80, 160, 200, 240, 320)
-  for tap in 0..1000 { _ = game.tap(start + tap * gap) }
-  expect game.band.songs.size == won
-}
-
-test "near misses let no hammering win, from 30 to 400 ms a tap" {
+test "hammering the key swallows nothing, from 30 to 400 ms a tap" {
   fresh = game_after(each(0..8), bus: each(Bus.school, :church, :tour))
   for gap in 30..=400 by 5 {
     var game = copy fresh
-    for tap in 0..500 { _ = game.tap(fresh.solo_ends + tap * gap) }
+    for tap in 0..1000 { _ = game.tap(fresh.solo_ends + tap * gap) }
     expect game.band == fresh.band
   }
 }

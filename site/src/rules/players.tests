@@ -2,6 +2,9 @@
 import ./buses { Bus }
 import ./game { Band, Game, Outcome }
 
+// How late a tap can be and still hit its note.
+pub type Wobble = Int where -120 <= it <= 120
+
 // Hits the next note, `late` milliseconds after it.
 pub fn hit(edit game: Game, late: Int = 0) -> Outcome {
   due = game.tendril?.due else panic("there's no rattle left")

@@ -1,7 +1,6 @@
 import ./buses { Bus }
-import ./players { game_after, hit }
+import ./players { Wobble, game_after, hit }
 
-type Wobble = Int where -120 <= it <= 120
 type Hits = Int where 0 <= it < 140
 type Freeze = Int where 0 <= it <= 4000
 
