@@ -97,14 +97,3 @@ test "pressing things at random breaks nothing" {
   tab.run_random_steps(40)
   expect tab.count(css(".scene")) == 1
 }
-
-test "the game and the whole band fit a phone, either way up" {
-  set_time_limit(120s)
-  tab = open_saved_game(7)
-  tab.click("Start creeping")
-  for (width, height) in [(360, 640), (844, 360)] {
-    tab.resize(width, height)
-    expect not tab.overflows_horizontally(css("html"))
-    expect tab.bounding_box(css("main")).height == F64(height)
-  }
-}

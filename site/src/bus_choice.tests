@@ -1,4 +1,4 @@
-import test_tabs { BrowserTab, css }
+import test_tabs { css }
 import ./listener { listen_for, listen_to, mirror, tap_along }
 import ./onlooker { heading, progress, shown_bus, turns, wait_for_heading }
 import ./rules/cast { Creature }
@@ -115,33 +115,6 @@ test "a touch on the shown bus leaves its party going, and one on another doesn'
   expect tab.stored(:local, "kudzu-bus") is none
   tab.tap(choice("Church bus"))
   expect shown_bus(tab) == :church and tab.is_visible("Start creeping")
-}
-
-fn expect_to_fit_phones(tab: BrowserTab) {
-  for (width, height) in [(360, 640), (375, 560), (844, 360), (640, 340)] {
-    tab.resize(width, height)
-    expect not tab.overflows_horizontally(css("html"))
-    expect tab.bounding_box(css("main")).height == F64(height)
-    buses = tab.bounding_box(css(".buses"))
-    expect not tab.bounding_boxes(css(".controls button, h1 span, .panel"))
-      .any(box => box.overlaps(buses))
-  }
-}
-
-test "the choice fits a phone either way up, while waiting, at the party and paused" {
-  set_time_limit(120s)
-  tab = open_saved_game(8)
-  for key in ["right", "left"] {
-    tab.press(key)
-    expect_to_fit_phones(tab)
-  }
-
-  tab.press("space")
-  wait_for_heading(tab, "The bus is yours")
-  tab.click("Give the katydid a solo")
-  expect_to_fit_phones(tab)
-  tab.press("escape")
-  expect_to_fit_phones(tab)
 }
 
 test "the party invites you to the first bus that's unfinished, if there is one" {

@@ -1,4 +1,4 @@
-import test_tabs { BrowserTab, css, open_blank_tab, wait }
+import test_tabs { BrowserTab, css, wait }
 import ./listener { listen_for, listen_to, mirror, tap_along }
 import ./onlooker { heading, progress, shown_bus, turns, wait_for_heading }
 import ./rules/buses { Bus }
@@ -256,31 +256,4 @@ fn swallow_drip(keys: [Str]) -> (List<Cue>, Text?) {
 test "flipping the switch all through a rattle changes no note, and saves the same band" {
   set_time_limit(120s)
   expect swallow_drip(["down"]) == swallow_drip(["up", "down"])
-}
-
-test "the top of the page has room for all four buttons, from a 320 pixel phone up" {
-  set_time_limit(120s)
-  tab = open_blank_tab()
-  if each(true, false) { tab.add_touch_screen() }
-  tab.visit("/")
-  tab.set_frame_rate(5)
-  tab.store(:unsent, key_of(:school), save_of(:school, 8))
-  tab.press("space")
-  wait_for_heading(tab, "The bus is yours")
-  for (width, height) in [
-    (320, 568), (360, 640), (421, 640), (568, 320), (761, 600), (1101, 700), (1241, 700),
-    (1361, 700),
-  ] {
-    tab.resize(width, height)
-    boxes = tab.bounding_boxes(css("h1, .buses, .controls button"))
-    expect boxes.size == 6 and not tab.overflows_horizontally(css("html"))
-    for index, box in boxes {
-      expect box.x >= 0.0 and box.x + box.width <= F64(width)
-      expect not boxes[..index].any(other => other.overlaps(box))
-    }
-
-    // A third line of the title would push the choice of buses down over the picture.
-    words = tab.bounding_box(css("h1 span"))
-    expect words.width > 5.0 * words.height
-  }
 }

@@ -3,10 +3,10 @@ import test_tabs { BrowserTab, css, wait }
 import ./listener { listen_for, listen_to, mirror, next_note, tap_along, tap_at }
 import ./onlooker { heading, held_notes, turns, turns_at, wait_for_heading }
 import ./sound/fake_speaker { FakeSpeaker, heard, interrupt, times_of }
+import ./sound/speaker { Speaker }
 import ./visitor { open_saved_game, start_game }
-import ./sound/speaker
 
-with test_tabs, speaker.Speaker = FakeSpeaker {}
+with test_tabs, Speaker = FakeSpeaker {}
 
 // Hits the mirror's next notes, and returns when the one after them will be heard.
 fn wind_mirror(tab: BrowserTab, hits: Int) -> Int {
