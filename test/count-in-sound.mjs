@@ -4,19 +4,18 @@
 import assert from "node:assert/strict"
 import { test } from "node:test"
 import { withPage } from "./chromium.mjs"
-import { loudness, volumeAt, whileAudible } from "./ear.mjs"
+import { excessOver, volumeAt, whileAudible } from "./ear.mjs"
 import { phraseMs, rhythms, stepMs, takes } from "./song.mjs"
-import { enterStudio } from "./studio.mjs"
+import { castTracks, enterStudio, limiterMs } from "./studio.mjs"
 
-const [latencyMs, limiterMs] = [20, 6]
+const latencyMs = 20
 
 // For each rattle, these have the times of the notes that were played in one way or another.
 const [countedIn, wound, held] = [0, 1, 2].map(() => rhythms.map(() => []))
-const voices = await withPage(process.env.SITE, playWithPauses)
-const [rattles, creatures] = [voices.slice(0, 8), voices.slice(8)]
+const { rattles, creatures } = await withPage(process.env.SITE, playWithPauses)
 
 async function playWithPauses(page) {
-  const studio = await enterStudio(page, { latencyMs, limiterMs, longestMs: 260_000 })
+  const studio = await enterStudio(page, { latencyMs, longestMs: 260_000 })
 
   // Returns when the count-in's first note sounds.
   async function carryOn() {
@@ -62,9 +61,7 @@ async function playWithPauses(page) {
   }
 
   await studio("listenUntil", await studio("written") + 500)
-  const voices = []
-  for (let index = 0; index < 16; index++) voices.push(await studio("voice", index))
-  return voices
+  return castTracks(studio)
 }
 
 // `earliest` gives the time before which the band may be louder.
@@ -73,8 +70,7 @@ function assertLoudest(notes, earliest = () => 0) {
     for (const [singer, creature] of creatures.slice(0, index).entries()) {
       const sung = whileAudible(lead, creature)
       for (const time of notes[index]) {
-        const from = Math.max(time - 320, earliest(index))
-        const excess = loudness(sung, from, time + 320) - loudness(lead, time, time + 30)
+        const excess = excessOver(lead, time, sung, earliest(index))
         assert.ok(excess < 0, `creature ${singer} is ${excess} dB over ${index} at ${time}`)
       }
     }

@@ -33,6 +33,13 @@ export function loudness({ energy, sampleRate }, from, to) {
   return decibels(Math.sqrt(most / (sampleRate / 20)))
 }
 
+// How many decibels a voice gets over the lead's note at `time`, within 320 ms of it. That's below
+// zero if the note stands out. Whatever the voice played before `earliest` is left out.
+export function excessOver(lead, time, voice, earliest) {
+  const from = Math.max(time - 320, earliest)
+  return loudness(voice, from, time + 320) - loudness(lead, time, time + 30)
+}
+
 // What a track's fader was set to at this time, as a percentage.
 export const volumeAt = ({ faderMoves }, time) =>
   faderMoves.findLast(move => move.time <= time).volume

@@ -1,4 +1,5 @@
 #!/usr/bin/env node
 // Makes real-sound.mjs's checks on the tour bus.
+// It's a script of its own so that it runs beside the others, as studio.mjs explains.
 process.env.BUS = "tour"
 await import("./real-sound.mjs")

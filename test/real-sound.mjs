@@ -4,26 +4,13 @@
 import assert from "node:assert/strict"
 import { test } from "node:test"
 import { withPage } from "./chromium.mjs"
-import { brightness, decibels, loudness, noteStarts, whileAudible } from "./ear.mjs"
-import { bandKey, bus, firstPhrase, phraseMs, rhythms, savedCode, takes } from "./song.mjs"
-import { enterStudio } from "./studio.mjs"
+import { brightness, decibels, excessOver, loudness, noteStarts, whileAudible } from "./ear.mjs"
+import { bandKey, firstPhrase, phraseMs, quirks, rhythms, savedCode, takes } from "./song.mjs"
+import { castTracks, effectTracks, enterStudio, limiterMs } from "./studio.mjs"
 
 const latencyMs = 180
 const isBandLoud = process.env.LOUD_BAND === "on"
-
-// A voice's own track is taken ahead of the limiter, so it's this much earlier than the output.
-const limiterMs = 6
-
-// What differs from bus to bus:
-// - The horn hushes the band for three beats.
-// - A fader that jumps up while a note is dying away makes a swell, which isn't another note.
-// - By how the studio's long frames fall, a fader may be 0.25 dB short at a rattle's first note.
-// - The tour bus's mirror has few notes, so its first hit takes more off the rattle behind it.
-const { hornMs, hasSwells, leadDecibels, behindDecibels } = {
-  school: { hornMs: 1920, hasSwells: false, leadDecibels: 0.15, behindDecibels: 1 },
-  church: { hornMs: 1530, hasSwells: true, leadDecibels: 0.25, behindDecibels: 1 },
-  tour: { hornMs: 2100, hasSwells: true, leadDecibels: 0.15, behindDecibels: 1.25 },
-}[bus]
+const { hornMs, hasSwells, leadDecibels, behindDecibels, marker, markerGapMs } = quirks
 
 const hornPhrase = firstPhrase(8)
 const partyPhrase = hornPhrase + 1
@@ -31,14 +18,11 @@ const pausePhrase = partyPhrase + 4
 const resumePhrase = pausePhrase + 2
 const atParty = phrase => phrase + 4 * Math.ceil((partyPhrase - phrase) / 4)
 
-const { firstKnock, saved, output, voices } = await withPage(process.env.SITE, playWholeGame)
-
-// The desk's channels are in the order of `all_voices`.
-const [rattles, creatures] = [voices.slice(0, 8), voices.slice(8, 16)]
-const [pluck, , chime, gulp, , horn] = voices.slice(16)
+const { firstKnock, saved, output, rattles, creatures, effects } =
+  await withPage(process.env.SITE, playWholeGame)
 
 async function playWholeGame(page) {
-  const studio = await enterStudio(page, { latencyMs, limiterMs })
+  const studio = await enterStudio(page, { latencyMs })
   if (isBandLoud) await studio("press", "ArrowUp")
   await studio("press", " ")
   await studio("listenUntil", 1000)
@@ -56,10 +40,9 @@ async function playWholeGame(page) {
   await studio("press", " ")
   await studio("listenUntil", heardAt(resumePhrase + 4))
 
-  const voices = []
-  for (let index = 0; index < 23; index++) voices.push(await studio("voice", index))
+  const [cast, effects] = [await castTracks(studio), await effectTracks(studio)]
   const saved = await page.evaluate(`(${savedCode})("${bandKey}")`)
-  return { firstKnock, saved, output: await studio("output"), voices }
+  return { firstKnock, saved, output: await studio("output"), ...cast, effects }
 }
 
 // When a phrase starts, on a voice's own track.
@@ -108,18 +91,16 @@ test("each creature sings at the times that were tapped, for the rest of the gam
 })
 
 test("after a pause and a phone call, the creatures come back together", () => {
-  // Only this creature's first note follows such a long gap.
-  const [marker, gap] = { school: [1, 1100], church: [2, 900], tour: [0, 800] }[bus]
   const notes = noteStarts(creatures[marker], startOf(resumePhrase), startOf(resumePhrase + 2))
-  const start = notes.find((time, note) => time - notes[note - 1] > gap) - takes[marker][0]
+  const start = notes.find((time, note) => time - notes[note - 1] > markerGapMs) - takes[marker][0]
   for (const [index, creature] of creatures.entries()) {
     assertPlays(creature, takes[index], start, 2, `creature ${index}`)
   }
 })
 
 test("the horn toots once, after the last solo", () => {
-  assertPlays(horn, [0], startOf(hornPhrase), 1, "the horn")
-  assert.equal(noteStarts(horn, 0, horn.energy.length).length, 1)
+  assertPlays(effects.horn, [0], startOf(hornPhrase), 1, "the horn")
+  assert.equal(noteStarts(effects.horn, 0, effects.horn.energy.length).length, 1)
 })
 
 test("each note of the lead is louder than any voice around it", () => {
@@ -128,10 +109,9 @@ test("each note of the lead is louder than any voice around it", () => {
     const band = isBandLoud ? creatures.map(creature => whileAudible(lead, creature)) : creatures
     for (let phrase = firstPhrase(index); phrase < firstPhrase(index) + 3; phrase++) {
       for (const time of rhythms[index].map(onset => startOf(phrase) + onset)) {
-        // The solo that came before is allowed to be louder.
-        const from = Math.max(time - 320, startOf(firstPhrase(index)))
         for (const [other, voice] of [...rattles, ...band].entries()) {
-          const excess = loudness(voice, from, time + 320) - loudness(lead, time, time + 30)
+          // The solo that came before is allowed to be louder.
+          const excess = excessOver(lead, time, voice, startOf(firstPhrase(index)))
           assert.ok(voice === lead || excess < 0, `voice ${other} is ${excess} dB over ${index}`)
         }
       }
@@ -198,15 +178,16 @@ test("each creature is at 15 in the phrase that's held from memory, or at 60 if 
 test("a hit twangs at once, and a tight tendril 19 semitones above a slack one", () => {
   const [slack, tight] = [1, 4].map(phrase => {
     const soonest = startOf(phrase) + takes[0][0] + latencyMs
-    assert.equal(noteStarts(pluck, soonest, soonest + 60).length, 1)
-    return brightness(pluck, soonest, soonest + 500)
+    assert.equal(noteStarts(effects.pluck, soonest, soonest + 60).length, 1)
+    return brightness(effects.pluck, soonest, soonest + 500)
   })
   assertNear(12 * Math.log2(tight / slack), 19, 0.5, "the rise")
 })
 
 test("every voice reaches the speakers, about as strongly as every other", () => {
-  for (const voice of [...rattles, ...creatures, pluck, chime, gulp, horn]) {
-    assertNear(decibels(voice.gain / rattles[0].gain), 0, 2, `voice ${voices.indexOf(voice)}`)
+  const { pluck, chime, gulp, horn } = effects
+  for (const [index, voice] of [...rattles, ...creatures, pluck, chime, gulp, horn].entries()) {
+    assertNear(decibels(voice.gain / rattles[0].gain), 0, 2, `voice ${index}`)
   }
 })
 

@@ -1,19 +1,52 @@
-import { setTimeout as sleep } from "node:timers/promises"
-import { arrowPresses } from "./song.mjs"
+// Records the built site's sound, for real-sound.mjs and count-in-sound.mjs.
+//
+// Each recording takes about half a minute of one core. `stet test --scripts` runs the scripts in
+// test/ side by side, and can give one no arguments. So each bus and setting has a small script of
+// its own, which names them and imports one of those two.
+import { arrowPresses, rhythms } from "./song.mjs"
+
+// A voice's own track is taken ahead of the limiter, so it's this much earlier than the output.
+export const limiterMs = 6
+
+// The desk has a channel for each of these, in the order of `all_voices` in rules/score.stet.
+const effectNames = ["pluck", "slip", "chime", "gulp", "rustle", "horn", "knock"]
+const firstCreature = rhythms.length
+const firstEffect = firstCreature + rhythms.length
 
 // Opens the song's bus in the studio. Returns a function that calls the studio's methods.
-export async function enterStudio({ send, evaluate, url }, settings) {
+export async function enterStudio({ send, evaluate, waitFor, url }, settings) {
   const studio = (method, ...values) => evaluate(`studio.${method}(...${JSON.stringify(values)})`)
-  const source = `(${openStudio})(${JSON.stringify(settings)})`
+  const source = `(${openStudio})(${JSON.stringify({ ...settings, limiterMs })})`
   await send("Page.enable")
   await send("Page.addScriptToEvaluateOnNewDocument", { source })
   await send("Page.navigate", { url })
-  while (!await evaluate(`!!document.querySelector("main")`)) await sleep(50)
+  await waitFor(`!!document.querySelector("main")`)
 
   // Nobody is looking, and painting is slow.
   await evaluate(`document.body.style.display = "none"`)
   for (let press = 0; press < arrowPresses; press++) await studio("press", "ArrowRight")
   return studio
+}
+
+// The track of each rattle and each creature, in the order that they're won.
+export async function castTracks(studio) {
+  const [rattles, creatures] = [[], []]
+  for (const index of rhythms.keys()) {
+    rattles.push(await studio("voice", index))
+    creatures.push(await studio("voice", firstCreature + index))
+  }
+
+  return { rattles, creatures }
+}
+
+// The track of each effect, by its name.
+export async function effectTracks(studio) {
+  const effects = {}
+  for (const [index, name] of effectNames.entries()) {
+    effects[name] = await studio("voice", firstEffect + index)
+  }
+
+  return effects
 }
 
 // This runs in the page, before the game does. It gives the game an AudioContext that renders real
