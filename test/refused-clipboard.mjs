@@ -1,6 +1,6 @@
 #!/usr/bin/env node
-// Asks for a band's link in a Chromium that refuses the clipboard. The page tests can't, since their
-// browser always allows it.
+// Asks for a band's link in a Chromium that refuses the clipboard. The page tests can't, since
+// their browser always allows it.
 import assert from "node:assert/strict"
 import { test } from "node:test"
 import { withPage } from "./chromium.mjs"
